@@ -1,0 +1,27 @@
+// The two ways to give a cut: a depth code and a measurement.
+
+pub type Code = Int where it >= 0
+
+// Lengths are exact decimals, so a cut that's right at the edge of the tolerance is within it.
+pub type Length = Decimal(9)
+
+// A length, and its spelling, so that a table's 0.320 isn't printed as 0.32.
+pub type Measurement { pub readonly length: Length, pub readonly written: Text }
+  claim @length >= 0
+  claim Length.read(@written) == @length
+
+const decimal_characters = ascii_set("0123456789.")
+
+// A leading zero is refused, or else the five cuts "00003" would be read as the one cut 3.
+pub fn read_code(word: Str) -> Code? {
+  if word.size > 1 and word.starts_with("0") { return none }
+  Code.of(try word.parse_digits(10))
+}
+
+// Accepts digits and a decimal point, but no sign or exponent. It never rounds.
+pub fn read_measurement(word: Str) -> Measurement? {
+  if not word.bytes.all(byte => decimal_characters.has(byte)) { return none }
+  length = try Length.read(word)
+  if length < 0 { panic("a number without a sign isn't negative") }
+  Measurement { length, written: word }
+}
