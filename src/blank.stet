@@ -1,0 +1,41 @@
+// A blank's table, and what it says about one cut or two neighbors.
+import ./numbers { Code, Length, Measurement }
+
+pub data Blank { depths: Map<Code, Measurement>, tolerance: Length, max_step: Int }
+
+// The code is in the table, and the length is within tolerance of its entry.
+pub spec fn Blank.fits(self, code: Code, length: Length) -> Bool {
+  entry = @depths.get(code) else return false
+  entry.length.units - @tolerance.units <= length.units <= entry.length.units + @tolerance.units
+}
+
+// The length is within tolerance of this code's entry, and of no other.
+pub spec fn Blank.fits_only(self, code: Code, length: Length) -> Bool {
+  @fits(code, length) and every other, _ in @depths { other == code or not @fits(other, length) }
+}
+
+// Lists the codes whose entries are within tolerance of a measurement, in the table's order.
+pub fn Blank.codes_near(self, measured: Measurement) -> List<Code> {
+  claim every code: Code { result.has(code) == @fits(code, measured.length) }
+  claim if result.size > 1 { result[0] != result[1] }
+
+  @depths.filter((_, entry) => (entry.length - measured.length).abs() <= @tolerance).keys()
+}
+
+// Returns none if the measurement is doubtful.
+pub fn Blank.code_for(self, measured: Measurement) -> Code? {
+  claim every code: Code { (result == code) == @fits_only(code, measured.length) }
+
+  near = @codes_near(measured)
+  prove if near.size > 1 {
+    @fits(near[0], measured.length) and @fits(near[1], measured.length)
+  }
+
+  if near.size == 1 { near[0] } else { none }
+}
+
+pub fn Blank.allows_step(self, from: Code, to: Code) -> Bool {
+  claim result == (from - to <= @max_step and to - from <= @max_step)
+
+  (from - to).abs() <= @max_step
+}
