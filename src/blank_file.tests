@@ -1,0 +1,53 @@
+import ./samples { sample_blank }
+
+const limits = "tolerance: 0.002\nmax step: 2\n"
+
+fn mistake_in(text: Str) -> (Int?, Text) {
+  _ = read(text) catch mistake { return (mistake.line, mistake.message) }
+  panic("the table was accepted")
+}
+
+test "a table's lines can come in any order" {
+  text = """
+    # A sample
+    code 5: 0.260
+    Max step: 2
+    code 1: 0.320
+    code 2: 0.305
+    tolerance: .002
+    CODE 4: 0.275
+    code 3: 0.290
+    """
+  expect read(text) == sample_blank()
+}
+
+test "nothing in a table has a default" {
+  expect mistake_in("code 1: 1\nmax step: 2") == (none, `the table has no "tolerance:" line`)
+  expect mistake_in("code 1: 1\ntolerance: 2") == (none, `the table has no "max step:" line`)
+  expect mistake_in(limits) == (none, `the table has no entries, such as "code 3: 0.290"`)
+}
+
+test "nothing in a table is given twice" {
+  expect mistake_in(limits + "code 1: 1\ncode 1: 2") == (4, "code 1 is already in the table")
+  expect mistake_in(limits + "code 1: 1\ntolerance: 1")
+    == (4, `"tolerance" was already given on line 1`)
+  expect mistake_in(limits + "code 1: 1\nmax step: 2")
+    == (4, `"max step" was already given on line 2`)
+}
+
+test "a line that can't be read is pointed to" {
+  expect mistake_in(limits + each("code 1 0.3", "1: 0.3", "code: 0.3", "macs: 7"))
+    == (3, `expected "tolerance:", "max step:" or an entry such as "code 3: 0.290"`)
+  expect mistake_in(limits + "code A: 0.3")
+    == (3, `"A" isn't a code: write a whole number such as 3, with no leading zero`)
+  expect mistake_in("code 1: 1\ntolerance: 0\nmax step: -1")
+    == (3, `"-1" isn't a maximum step: write a whole number such as 7`)
+}
+
+test "an entry and the tolerance are each one measurement" {
+  word = each("", "-0.3", "0.3 0.4", "0.3in")
+  message = "\"{word}\" isn't a measurement: write a number such as 0.290, "
+    + "with up to 9 digits on each side of the point"
+  expect mistake_in(limits + "code 1: {word}") == (3, message)
+  expect mistake_in("code 1: 1\ntolerance: {word}\nmax step: 1") == (2, message)
+}
