@@ -1,0 +1,24 @@
+// A bitting card, and how it's written.
+import ./numbers { Code, Measurement }
+
+pub table Direction | words: Str      | start: Str {
+  handle_to_tip     | "handle to tip" | "handle"
+  tip_to_handle     | "tip to handle" | "tip"
+}
+
+// The cuts are in the order in which they were gauged.
+pub type Cuts = codes(List<Code>) | measurements(List<Measurement>)
+
+pub data Card { name: Text, direction: Direction, cuts: Cuts }
+
+fn cuts_line(cuts: Cuts) -> Text {
+  match cuts {
+    :codes(codes) => "codes: " + codes.map(code => "{code}").join(" ")
+    :measurements(measurements) =>
+      "measurements: " + measurements.map(each => each.written).join(" ")
+  }
+}
+
+pub fn Card.text(self) -> Text {
+  "card: {@name}\ndirection: {@direction.words}\n{cuts_line(@cuts)}\n"
+}

@@ -1,0 +1,95 @@
+import ./fields
+import ./numbers { Code }
+import ./samples { measured }
+
+const no_direction = `expected "direction: handle to tip" or "direction: tip to handle", `
+  + "since a guess could produce a backward key"
+
+const card_start = "card: A\ndirection: tip to handle\n"
+
+// Gives each card as it would be written, or else its mistake.
+fn outcomes(text: Str) -> List<Text> {
+  split(fields.read(text)).map(lines => {
+    read(lines).card.text() catch mistake { "{mistake.line else 0}: {mistake.message}" }
+  })
+}
+
+test "cards are read in any case and spacing, and written in one way" {
+  text = """
+    CARD:  Flat #4
+    Direction: Handle  To Tip
+    # Gauged twice.
+    Codes:3  10 0
+    card: Café
+    direction: tip to handle
+
+    measurements: .290 0.3
+    """
+  expect outcomes(text) == [
+    "card: Flat #4\ndirection: handle to tip\ncodes: 3 10 0\n",
+    "card: Café\ndirection: tip to handle\nmeasurements: .290 0.3\n",
+  ]
+}
+
+test "a card that's written reads back the same" (
+  direction: Direction,
+  first: Code,
+  rest: List<Code>,
+) {
+  codes = [first] + rest
+  cuts = each(Cuts.codes(codes), Cuts.measurements(codes.map(code => measured("0.{code % 1000}"))))
+  written = Card { name: "A", direction, cuts }
+  expect split(fields.read(written.text())).map(lines => read(lines).card) == [written]
+}
+
+test "a card without a clear direction is rejected" {
+  line = each(
+    "",
+    "direction:\n",
+    "direction: tip\n",
+    "direction: handle to tip?\n",
+    "tip to handle\n",
+    "way: tip to handle\n",
+  )
+  expect outcomes("card: A\n{line}codes: 1") == ["2: {no_direction}"]
+}
+
+test "a card with two directions is rejected" {
+  expect outcomes(card_start + "direction: handle to tip\ncodes: 1")
+    == [`3: expected "codes:" or "measurements:"`]
+}
+
+test "a direction doesn't carry over to the next card" {
+  expect outcomes(card_start + "codes: 1\ncard: B\ncodes: 1")
+    == [card_start + "codes: 1\n", "5: {no_direction}"]
+}
+
+test "a direction above a card isn't given to the card before it" {
+  text = "direction: handle to tip\ncard: A\ncodes: 1\ndirection: tip to handle\ncard: B\ncodes: 1"
+  expect outcomes(text)
+    == [`1: expected "card: NAME" to begin a card`, "3: {no_direction}", "6: {no_direction}"]
+}
+
+test "a card that ends early or runs on is rejected" {
+  expect outcomes("card: A")
+    == [`1: expected "direction: handle to tip" or "direction: tip to handle" after this line`]
+  expect outcomes(card_start) == [`2: expected "codes:" or "measurements:" after this line`]
+  expect outcomes(card_start + each("codes:", "measurements: ")) == ["3: the card has no cuts"]
+  expect outcomes(
+    card_start + "codes: 1 2\n" + each("3 4", "codes: 3", "measurements: 1", "crad: B")
+  ) == [`4: expected "card: NAME", since a card ends with its one line of cuts`]
+}
+
+test "a cut that can't be read is never skipped" {
+  expect outcomes(card_start + "codes: 1 0.3 2")
+    == [`3: "0.3" isn't a code: write a whole number such as 3, with no leading zero`]
+  expect outcomes(card_start + "measurements: 0.3 ? 0.2") == [
+    `3: "?" isn't a measurement: write a number such as 0.290, with up to 9 digits on each side of the point`,
+  ]
+}
+
+test "a name has to be there, and be safe to print" {
+  expect outcomes("card:") == ["1: the card has no name"]
+  expect outcomes("card: A" + each("\u{1b}[8m", "\u{202e}", "\u{fffd}"))
+    == ["1: the name has a control character, or isn't UTF-8"]
+}
