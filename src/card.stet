@@ -11,6 +11,13 @@ pub type Cuts = codes(List<Code>) | measurements(List<Measurement>)
 
 pub data Card { name: Text, direction: Direction, cuts: Cuts }
 
+pub fn Cuts.count(self) -> Size {
+  match self {
+    :codes(codes) => codes.size
+    :measurements(measurements) => measurements.size
+  }
+}
+
 fn cuts_line(cuts: Cuts) -> Text {
   match cuts {
     :codes(codes) => "codes: " + codes.map(code => "{code}").join(" ")

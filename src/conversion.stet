@@ -1,0 +1,159 @@
+// Converts a card's codes to measurements, or its measurements to codes, or says why it can't.
+import ./blank { Blank }
+import ./card { Card, Cuts }
+import ./numbers { Code, Measurement }
+
+// `at` counts the card's cuts from 0. A step is from the cut at `at` to the next one.
+pub type Fault =
+  | unknown_code(at: Int, code: Code)
+  | doubtful(at: Int, measured: Measurement)
+  | too_steep(at: Int, from: Code, to: Code)
+
+pub type Outcome = converted(Card) | refused(List<Fault>)
+
+// The card has a cut at this position, which stands for this code of the table.
+spec fn has_code(blank: Blank, cuts: Cuts, at: Int, code: Code) -> Bool {
+  0 <= at < cuts.count() and match cuts {
+    :codes(codes) => codes[at] == code and blank.depths.has(code)
+    :measurements(measurements) => blank.fits_only(code, measurements[at].length)
+  }
+}
+
+// The card really has this fault.
+spec fn has_fault(blank: Blank, cuts: Cuts, fault: Fault) -> Bool {
+  match fault {
+    :unknown_code(at, code) =>
+      cuts is :codes(codes) and codes.get(at) == code and not blank.depths.has(code)
+    :doubtful(at, measured) => cuts is :measurements(measurements)
+      and measurements.get(at) == measured
+      and every code, _ in blank.depths { not blank.fits_only(code, measured.length) }
+    :too_steep(at, from, to) => has_code(blank, cuts, at, from)
+      and has_code(blank, cuts, at + 1, to)
+      and (from - to).abs() > blank.max_step
+  }
+}
+
+spec fn position(fault: Fault) -> Int {
+  match fault {
+    :unknown_code(at, _) | :doubtful(at, _) | :too_steep(at, _, _) => at
+  }
+}
+
+// Returns none if there's no such cut, or the table doesn't settle its code.
+fn code_at(blank: Blank, cuts: Cuts, at: Size) -> Code? {
+  claim every code: Code { (result == code) == has_code(blank, cuts, at, code) }
+
+  match cuts {
+    :codes(codes) => if blank.depths.has(try codes.get(at)) { codes[at] } else { none }
+    :measurements(measurements) => blank.code_for(try measurements.get(at))
+  }
+}
+
+// A step is judged wherever both of its codes are known, even if another cut is doubtful.
+fn fault_at(blank: Blank, cuts: Cuts, at: Size) -> Fault? {
+  require at < cuts.count()
+  claim every fault: Fault {
+    (result == fault) == (position(fault) == at and has_fault(blank, cuts, fault))
+  }
+
+  from = code_at(blank, cuts, at) else return match cuts {
+    :codes(codes) => :unknown_code(at, codes[at])
+    :measurements(measurements) => :doubtful(at, measurements[at])
+  }
+
+  to = try code_at(blank, cuts, at + 1)
+  if blank.allows_step(from, to) { none } else { :too_steep(at, from, to) }
+}
+
+fn faults_of(blank: Blank, cuts: Cuts) -> List<Fault> {
+  claim every fault: Fault { result.has(fault) == has_fault(blank, cuts, fault) }
+
+  var faults = List<Fault>()
+  for at in 0..cuts.count() {
+    invariant every fault: Fault {
+      faults.has(fault) == (position(fault) < at and has_fault(blank, cuts, fault))
+    }
+
+    if fault_at(blank, cuts, at) is some(fault) { faults.push(fault) }
+  }
+
+  faults
+}
+
+pub fn convert(blank: Blank, card: Card) -> Outcome {
+  claim never panics
+
+  // The name and the direction are kept, and each cut is converted in its place.
+  claim if result is :converted(output) {
+    output.name == card.name
+      and output.direction == card.direction
+      and output.cuts.count() == card.cuts.count()
+  }
+
+  claim if result is :converted(output) and card.cuts is :codes(codes) {
+    output.cuts is :measurements(measurements)
+      and every at in 0..codes.size { blank.depths.get(codes[at]) == measurements.get(at) }
+  }
+
+  claim if result is :converted(output) and card.cuts is :measurements(_) {
+    output.cuts is :codes(codes)
+      and every at in 0..codes.size { has_code(blank, card.cuts, at, codes[at]) }
+  }
+
+  // The key can be cut: neither the codes that came in nor those that go out have a step too large.
+  claim if result is :converted(output) {
+    every cuts in [card.cuts, output.cuts] {
+      if cuts is :codes(codes) {
+        every at in 1..codes.size { (codes[at] - codes[at - 1]).abs() <= blank.max_step }
+      }
+    }
+  }
+
+  // A card is refused only for faults that it has, and then all of them are listed.
+  claim if result is :refused(faults) {
+    faults.size > 0
+      and every fault: Fault { faults.has(fault) == has_fault(blank, card.cuts, fault) }
+  }
+
+  faults = faults_of(blank, card.cuts)
+  if not faults.is_empty() { return :refused(faults) }
+
+  // Every cut has a code, or it would have been a fault.
+  prove if card.cuts is :codes(codes) {
+    every at, code in codes { not has_fault(blank, card.cuts, :unknown_code(at, code)) }
+  }
+
+  prove if card.cuts is :measurements(measurements) {
+    every at, measured in measurements { not has_fault(blank, card.cuts, :doubtful(at, measured)) }
+  }
+
+  cuts: Cuts = match card.cuts {
+    :codes(codes) => :measurements(codes.map(code => blank.depths[code]))
+    :measurements(measurements) => :codes(measurements.map(measured => {
+      blank.code_for(measured) else panic("a doubtful cut is a fault")
+    }))
+  }
+
+  // Each pair of neighbors would have been a fault, had its step been too large.
+  spec key = if card.cuts is :codes(given) {
+    given
+  } else if cuts is :codes(found) {
+    found
+  } else {
+    []
+  }
+
+  prove every at in 1..key.size {
+    not has_fault(blank, card.cuts, :too_steep(at - 1, key[at - 1], key[at]))
+  }
+
+  :converted(Card { ..card, cuts })
+}
+
+// Converting a card and then converting it back may be refused, but never gives a different key.
+pub proof fn round_trip_gives_the_same_key(blank: Blank, card: Card) {
+  require blank.tolerance >= 0 and card.cuts is :codes(_)
+  claim if convert(blank, card) is :converted(there) and convert(blank, there) is :converted(back) {
+    back == card
+  }
+}
