@@ -1,0 +1,46 @@
+import ./samples { sample_blank }
+
+fn complaints(
+  cuts: Str,
+  direction: Str = "handle to tip",
+  tolerance: Length = 0.002,
+) -> List<Text> {
+  report = convert_cards(sample_blank(tolerance), "card: A\ndirection: {direction}\n\n{cuts}\n")
+  expect report.output == ""
+  expect report.mistakes.all(mistake => mistake.line == 4)
+  report.mistakes.map(mistake => mistake.message)
+}
+
+test "a steep step names both positions, and the end that they're counted from" {
+  expect complaints("codes: 2 1 5")
+    == ["cuts 2 and 3 from the handle have codes 1 and 5, a step of 4, but the maximum is 2"]
+  expect complaints("measurements: 0.260 0.305 0.320", "tip to handle")
+    == ["cuts 1 and 2 from the tip have codes 5 and 2, a step of 3, but the maximum is 2"]
+}
+
+test "a doubtful cut says whether it fits no entry or several" {
+  expect complaints("measurements: 0.320 .298")
+    == ["cut 2 from the handle is doubtful: .298 isn't within 0.002 of any table entry"]
+  expect complaints("measurements: 0.298", tolerance: 0.01) == [
+    "cut 1 from the handle is doubtful: 0.298 is within 0.01 of code 2 (0.305) and code 3 (0.290)",
+  ]
+  expect complaints("measurements: 0.298", tolerance: 0)
+    == ["cut 1 from the handle is doubtful: 0.298 isn't within 0 of any table entry"]
+}
+
+test "an unknown code is named" {
+  expect complaints("codes: 1 9") == ["cut 2 from the handle has code 9, which isn't in the table"]
+}
+
+test "good cards are converted around a bad one" {
+  text = "card: A\ndirection: handle to tip\ncodes: 1 2\ncard:\ncard: C\ndirection: tip to handle\nmeasurements: 0.26"
+  expect convert_cards(sample_blank(), text) == Report {
+    output: "card: A\ndirection: handle to tip\nmeasurements: 0.320 0.305\n\ncard: C\ndirection: tip to handle\ncodes: 5\n",
+    mistakes: [Mistake { line: 4, message: "the card has no name" }],
+  }
+}
+
+test "a file with no cards is a mistake" {
+  expect convert_cards(sample_blank(), each("", "# Nothing yet\n\n"))
+    == Report { output: "", mistakes: [Mistake { line: none, message: "there are no cards" }] }
+}
