@@ -1,5 +1,6 @@
 // These tests run the real main on a simulated machine.
 import server/scenarios { CommandResult, run_command, start_command, write_file }
+import ./model
 
 const example_blank: Str = embed "../examples/blank.txt"
 const example_cards: Str = embed "../examples/cards.txt"
@@ -100,4 +101,34 @@ test "output that can't be written makes the exit code 3" with scenarios {
     process.close_output()
     expect process.wait_for_exit(1m) == 3
   })
+}
+
+fn expect_as_modeled(blank: model.Table, samples: [model.Sample]) {
+  expected = model.expected_run(blank, samples)
+  write_file("blank", blank.text())
+  expect run_command("blank", input: expected.input) == CommandResult {
+    exit_code: if expected.stderr == "" { 0 } else { 1 },
+    stdout: expected.stdout,
+    stderr: expected.stderr,
+  }
+}
+
+test "matches a plain model" (blank: model.Table, first: model.Sample, rest: List<model.Sample>)
+    with scenarios {
+  with_tool(() => expect_as_modeled(blank, [first] + rest))
+}
+
+// Most generated cards have some fault, so this makes sure of the ones that convert.
+test "matches the model on every card of three cuts" with scenarios {
+  blank = model.Table { depths: [8, 5, 1, 3], tolerance: each(0, 1), max_step: 2 }
+  starts_at_tip = each(true, false)
+  is_measured = each(true, false)
+  samples = List.filled_by(1000, n => model.Sample {
+    starts_at_tip,
+    is_measured,
+    first: n / 100,
+    rest: [n / 10 % 10, n % 10],
+  })
+
+  with_tool(() => expect_as_modeled(blank, samples))
 }
