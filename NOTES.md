@@ -16,3 +16,18 @@
 5. I never get a card whose neighboring cuts differ by more than the maximum step, and I'm told both
    positions of every such pair.
 6. A card with nothing wrong is always converted, and each complaint points to the line at fault.
+
+## Other rules
+- A code is a whole number from 0, with no leading zero, so `00003` is refused and not read as one
+  cut. `35264` is one code and not five. A step is the difference in code, even if the table skips
+  some codes.
+- A measurement has no sign, exponent or unit. One that needs more than 9 decimal places, or is
+  above about 9.2 billion, is refused and never rounded.
+- A measurement is printed as the table spells it.
+- A card needs at least one cut. The table doesn't say how many a key has, so that isn't checked.
+- A step next to a doubtful or unknown cut isn't judged, but the card's other steps are.
+- Only the first syntax mistake is reported for a table, and for each card.
+- Any stray line after a card's cuts rejects that card, since it may be more of its cuts.
+- A name can't be empty, hold control characters, or be anything but UTF-8. Runs of spaces in it
+  become one. Two cards may share a name.
+- `#` begins a comment only at the start of a line. Comments aren't copied to the output.
