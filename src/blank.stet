@@ -2,6 +2,7 @@
 import ./numbers { Code, Length, Measurement }
 
 pub data Blank { depths: Map<Code, Measurement>, tolerance: Length, max_step: Int }
+  where tolerance >= 0 and max_step >= 0
 
 // The code is in the table, and the length is within tolerance of its entry.
 pub spec fn Blank.fits(self, code: Code, length: Length) -> Bool {

@@ -40,6 +40,8 @@ fn read_depths(lines: [Field]) -> Map<Code, Measurement> {
 
 // Fails with the first mistake that it finds.
 pub fn read(text: Str) -> Blank {
+  claim never panics
+
   lines = fields.read(text)
   depths = read_depths(lines)
   tolerance = required(lines, "tolerance")

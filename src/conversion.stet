@@ -152,8 +152,13 @@ pub fn convert(blank: Blank, card: Card) -> Outcome {
 
 // Converting a card and then converting it back may be refused, but never gives a different key.
 pub proof fn round_trip_gives_the_same_key(blank: Blank, card: Card) {
-  require blank.tolerance >= 0 and card.cuts is :codes(_)
+  require card.cuts is :codes(_)
   claim if convert(blank, card) is :converted(there) and convert(blank, there) is :converted(back) {
     back == card
+  }
+
+  // If it's refused on the way back, that's only for a cut that fits a second entry too.
+  claim if convert(blank, card) is :converted(there) and convert(blank, there) is :refused(faults) {
+    every fault in faults { fault is :doubtful(_, _) }
   }
 }
