@@ -8,18 +8,37 @@ pub type Length = Decimal(9)
 // A length, and its spelling, so that a table's 0.320 isn't printed as 0.32.
 pub type Measurement { pub readonly length: Length, pub readonly written: Text }
   claim @length >= 0
-  claim Length.read(@written) == @length
+  claim is_measurement(@written) and Length.read(@written) == @length
+
+// The word is a number that a Length holds exactly, and has nothing but digits and a point.
+pub spec fn is_measurement(word: Str) -> Bool {
+  word.size > 0
+    and word.bytes.all(byte => byte is '0'..='9' | '.')
+    and Length.read(word) is not none
+}
 
 const decimal_characters = ascii_set("0123456789.")
 
 // A leading zero is refused, or else the five cuts "00003" would be read as the one cut 3.
 pub fn read_code(word: Str) -> Code? {
+  // A code is read from the one spelling that it's printed with, and from no other.
+  claim every code: Code { (result == code) == (word == decimal(code)) }
+
+  proof one_decimal(word)
+  prove every code: Code { decimal(code).parse_digits(10) == code } by {
+    number_reads_back(code, 0)
+  }
+
   if word.size > 1 and word.starts_with("0") { return none }
   Code.of(try word.parse_digits(10))
 }
 
 // Accepts digits and a decimal point, but no sign or exponent. It never rounds.
 pub fn read_measurement(word: Str) -> Measurement? {
+  claim never panics
+  claim (result is not none) == is_measurement(word)
+  claim if result is some(measurement) { measurement.written == word }
+
   if not word.bytes.all(byte => decimal_characters.has(byte)) { return none }
   length = try Length.read(word)
   if length < 0 { panic("a number without a sign isn't negative") }
