@@ -18,6 +18,19 @@ pub fn Cuts.count(self) -> Size {
   }
 }
 
+// The label of the line that has these cuts.
+pub spec fn Cuts.label(self) -> [u8] {
+  if self is :codes(_) { "codes" } else { "measurements" }
+}
+
+// How each cut is spelled, in order.
+pub spec fn Cuts.words(self) -> List<List<u8>> {
+  match self {
+    :codes(codes) => codes.map(code => decimal(code))
+    :measurements(measurements) => measurements.map(each => each.written.bytes)
+  }
+}
+
 fn cuts_line(cuts: Cuts) -> Text {
   match cuts {
     :codes(codes) => "codes: " + codes.map(code => "{code}").join(" ")

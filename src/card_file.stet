@@ -4,6 +4,7 @@
 // before it.
 import ./card { Card, Cuts, Direction }
 import ./fields { Field }
+import ./numbers
 
 // A card's lines, before they've been checked.
 pub type CardLines = List<Field> where it.size > 0
@@ -13,6 +14,50 @@ pub data ReadCard { card: Card, cuts_line: Int }
 
 const expected_direction = `expected "direction: handle to tip" or "direction: tip to handle"`
 const expected_cuts = `expected "codes:" or "measurements:"`
+
+// The field is a direction line, and gives this direction.
+spec fn states(field: Field, direction: Direction) -> Bool {
+  field.label.equals_no_case_ascii("direction")
+    and field.value.equals_no_case_ascii(match direction {
+      :handle_to_tip => "handle to tip"
+      :tip_to_handle => "tip to handle"
+    })
+}
+
+// The field is a line of cuts, and its words are these cuts: all of them, and in this order.
+spec fn lists(field: Field, cuts: Cuts) -> Bool {
+  field.label.equals_no_case_ascii(cuts.label()) and field.value.word_list() == cuts.words()
+}
+
+spec fn is_name_line(field: Field) -> Bool {
+  field.label.equals_no_case_ascii("card")
+    and field.value.size > 0
+    and every char in field.value.chars { not char.is_unsafe_to_print() and char != '\u{fffd}' }
+}
+
+spec fn is_direction_line(field: Field) -> Bool {
+  states(field, :handle_to_tip) or states(field, :tip_to_handle)
+}
+
+spec fn is_cuts_line(field: Field) -> Bool {
+  words = field.value.words().list()
+  words.size > 0
+    and if field.label.equals_no_case_ascii("codes") {
+      every word in words { numbers.is_code(word) }
+    } else {
+      field.label.equals_no_case_ascii("measurements")
+        and every word in words { numbers.is_measurement(word) }
+    }
+}
+
+// The first line that's wrong, or the last line of a card that ends early. It's none if the card is
+// well formed.
+pub spec fn line_at_fault(lines: CardLines) -> Int? {
+  if not is_name_line(lines[0]) or lines.size == 1 { return lines[0].line }
+  if not is_direction_line(lines[1]) or lines.size == 2 { return lines[1].line }
+  if not is_cuts_line(lines[2]) { return lines[2].line }
+  if lines.size > 3 { lines[3].line } else { none }
+}
 
 // Starts a new group at each "card:" line. Any lines before the first make a group of their own.
 pub fn split(lines: [Field]) -> List<CardLines> {
@@ -38,15 +83,6 @@ fn read_name(field: Field) -> Text {
   }
 
   field.value
-}
-
-// The field is a direction line, and gives this direction.
-spec fn states(field: Field, direction: Direction) -> Bool {
-  field.label.equals_no_case_ascii("direction")
-    and field.value.equals_no_case_ascii(match direction {
-      :handle_to_tip => "handle to tip"
-      :tip_to_handle => "tip to handle"
-    })
 }
 
 fn read_direction(field: Field) -> Direction {
@@ -77,6 +113,18 @@ fn read_cuts(field: Field) -> Cuts {
 pub fn read(lines: CardLines) -> ReadCard {
   // A direction is never guessed, and no other line of the card could contradict it.
   claim if succeeds { lines.size == 3 and states(lines[1], result.card.direction) }
+
+  // The name and the cuts are those that were written.
+  claim if succeeds {
+    result.card.name == lines[0].value and lists(lines[2], result.card.cuts)
+  }
+
+  claim if succeeds { result.cuts_line == lines[2].line }
+
+  // A well-formed card is always read, and the complaint about any other points to the right line.
+  claim never panics
+  claim succeeds == (line_at_fault(lines) is none)
+  claim if fails mistake { mistake.line == line_at_fault(lines) }
 
   name = read_name(lines[0])
   direction_field = lines.get(1) else fail lines[0].mistake("{expected_direction} after this line")

@@ -10,6 +10,11 @@ pub type Measurement { pub readonly length: Length, pub readonly written: Text }
   claim @length >= 0
   claim is_measurement(@written) and Length.read(@written) == @length
 
+// The word is a whole number that an Int holds, with no sign or leading zero.
+pub spec fn is_code(word: [u8]) -> Bool {
+  word.parse_digits(10) is not none and (word.size == 1 or word[0] != '0')
+}
+
 // The word is a number that a Length holds exactly, and has nothing but digits and a point.
 pub spec fn is_measurement(word: Str) -> Bool {
   word.size > 0
@@ -21,6 +26,8 @@ const decimal_characters = ascii_set("0123456789.")
 
 // A leading zero is refused, or else the five cuts "00003" would be read as the one cut 3.
 pub fn read_code(word: Str) -> Code? {
+  claim (result is not none) == is_code(word)
+
   // A code is read from the one spelling that it's printed with, and from no other.
   claim every code: Code { (result == code) == (word == decimal(code)) }
 
