@@ -29,8 +29,10 @@ spec fn lists(field: Field, cuts: Cuts) -> Bool {
   field.label.equals_no_case_ascii(cuts.label()) and field.value.word_list() == cuts.words()
 }
 
+spec fn begins_card(field: Field) -> Bool { field.label.equals_no_case_ascii("card") }
+
 spec fn is_name_line(field: Field) -> Bool {
-  field.label.equals_no_case_ascii("card")
+  begins_card(field)
     and field.value.size > 0
     and every char in field.value.chars { not char.is_unsafe_to_print() and char != '\u{fffd}' }
 }
@@ -61,8 +63,18 @@ pub spec fn line_at_fault(lines: CardLines) -> Int? {
 
 // Starts a new group at each "card:" line. Any lines before the first make a group of their own.
 pub fn split(lines: [Field]) -> List<CardLines> {
+  // No line is lost, repeated or moved, and a group never runs into the next card.
+  claim result.flat_map(group => group) == lines
+  claim every group in result {
+    every at in 1..group.size { not begins_card(group[at]) }
+  }
+
+  claim every at in 1..result.size { begins_card(result[at][0]) }
+
   var groups = List<CardLines>(), start = 0
   for end in 1..=lines.size {
+    invariant start < end and groups.flat_map(group => group) == lines[..start]
+
     if end == lines.size or lines[end].is_labeled("card") {
       groups.push(copy lines[start..end])
       start = end

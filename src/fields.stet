@@ -1,5 +1,6 @@
 // The syntax that tables and cards share: lines of the form `label: value`.
 import ./numbers { Code, Measurement }
+import ./spacing
 
 // The label is empty if the line has no colon.
 pub data Field { line: Int, label: Text, value: Text }
@@ -7,10 +8,36 @@ pub data Field { line: Int, label: Text, value: Text }
 // Something that's wrong with a file. It has no line only if it's about the file as a whole.
 pub data Mistake { line: Int?, message: Text }
 
-fn single_spaced(text: Str) -> Text { text.words().list().join(" ") }
+spec fn is_skipped(line: Str) -> Bool { line.is_blank() or line.trim().starts_with("#") }
+
+// The text has the same words as what was written, in the same order, with one space between them.
+spec fn is_respaced(text: [u8], written: [u8]) -> Bool {
+  text.word_list() == written.word_list() and text == text.word_list().join(" ")
+}
+
+// The field's label is what comes before the line's first colon, and its value is the rest.
+spec fn is_read_from(field: Field, line: [u8]) -> Bool {
+  colon = line.find(':') else return field.label == "" and is_respaced(field.value, line)
+  is_respaced(field.label, line[..colon]) and is_respaced(field.value, line[colon + 1..])
+}
+
+fn single_spaced(text: Str) -> Text {
+  claim is_respaced(result, text)
+
+  proof spacing.joined_words_split(text.words().remaining())
+  text.words().list().join(" ")
+}
 
 // Leaves out blank lines and comments. A comment takes a whole line, so a name can be "Flat #4".
 pub fn read(text: Str) -> List<Field> {
+  // Every other line becomes one field, in order, which has that line's number and its words.
+  spec lines = text.lines()
+  claim result.map(field => field.line - 1)
+    == range_list(0, lines.size).filter(at => not is_skipped(lines[at]))
+  claim every field in result {
+    1 <= field.line <= lines.size and is_read_from(field, lines[field.line - 1])
+  }
+
   var fields = List<Field>()
   for at, line in text.lines() {
     if line.is_blank() or line.trim().starts_with("#") { continue }
