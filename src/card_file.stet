@@ -2,7 +2,7 @@
 //
 // The order is fixed so that a direction written above a card can't be taken for that of the card
 // before it.
-import ./card { Card, Cuts, Direction }
+import ./card { Card, Cuts, Direction, Name }
 import ./fields { Field }
 import ./numbers
 
@@ -84,7 +84,7 @@ pub fn split(lines: [Field]) -> List<CardLines> {
   groups
 }
 
-fn read_name(field: Field) -> Text {
+fn read_name(field: Field) -> Name {
   if not field.is_labeled("card") { fail field.mistake(`expected "card: NAME" to begin a card`) }
   if field.value.is_empty() { fail field.mistake("the card has no name") }
 

@@ -1,4 +1,5 @@
-// Facts about words and the spaces between them, for the proofs about reading and printing.
+// Facts about words, lines and the white space between them, for the proofs about reading and
+// printing.
 
 pub spec fn is_word(word: [u8]) -> Bool {
   word.size > 0 and every byte in word { not byte.is_space() }
@@ -54,4 +55,32 @@ pub proof fn joined_words_split(words: [[u8]]) {
     joined_words_split(words[..words.size - 1])
     words_around_a_space(words[..words.size - 1].join(" "), last)
   }
+}
+
+pub spec fn is_one_line(text: [u8]) -> Bool { not text.has('\n') and not text.has('\r') }
+
+pub proof fn joined_words_are_one_line(words: [[u8]]) {
+  require every word in words { is_word(word) }
+  claim is_one_line(words.join(" "))
+
+  if words.size > 0 { joined_words_are_one_line(words[..words.size - 1]) }
+}
+
+proof fn first_line_splits_off(line: [u8], rest: [u8]) {
+  require is_one_line(line)
+  claim (line + "\n" + rest).line_list() == [line] + rest.line_list()
+
+  spec whole = line + "\n" + rest
+  prove whole[line.size] == '\n'
+  prove whole.find_or_end('\n') == line.size
+  prove whole[..line.size] == line and whole[line.size + 1..] == rest
+}
+
+pub proof fn three_lines_split(first: [u8], second: [u8], third: [u8]) {
+  require is_one_line(first), is_one_line(second), is_one_line(third)
+  claim (first + "\n" + second + "\n" + third + "\n").line_list() == [first, second, third]
+
+  first_line_splits_off(third, "")
+  first_line_splits_off(second, third + "\n")
+  first_line_splits_off(first, second + "\n" + third + "\n")
 }
