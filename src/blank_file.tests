@@ -44,6 +44,12 @@ test "a line that can't be read is pointed to" {
     == (3, `"-1" isn't a maximum step: write a whole number such as 7`)
 }
 
+test "of several mistakes, the first in the file is reported" {
+  later = each("code A: 1", "tolerance: y", "max step: y", "stray", "")
+  expect mistake_in(each("tolerance: x", "max step: x", "code 1: x") + "\n{later}").0 == 1
+  expect mistake_in(limits + each("tolerance: 1", "max step: 1") + "\n{later}").0 == 3
+}
+
 test "an entry and the tolerance are each one measurement" {
   word = each("", "-0.3", "0.3 0.4", "0.3in")
   message = "\"{word}\" isn't a measurement: write a number such as 0.290, "
