@@ -3,20 +3,73 @@ import ./blank { Blank }
 import ./fields { Field, Mistake }
 import ./numbers { Code, Length, Measurement }
 
-// Returns the "3" of "code 3: 0.290", or none if the field isn't an entry.
-fn entry_code(field: Field) -> Str? {
-  (first_word, rest) = field.label.cut(' ')
-  if first_word.equals_no_case_ascii("code") { rest } else { none }
+// What a line of the table gives a value for.
+type Subject = tolerance | max_step | entry(Code)
+
+spec fn subject_of(field: Field) -> Subject? {
+  opaque
+
+  claim (result == :tolerance) == field.label.equals_no_case_ascii("tolerance")
+  claim (result == :max_step) == field.label.equals_no_case_ascii("max step")
+
+  label = field.label.bytes
+  if label.equals_no_case_ascii("tolerance") { return :tolerance }
+  if label.equals_no_case_ascii("max step") { return :max_step }
+  if not (label.starts_with_no_case_ascii("code ") and numbers.is_code(label[5..])) { return none }
+  :entry(try label[5..].parse_digits(10))
 }
 
-fn add_entry(edit depths: Map<Code, Measurement>, field: Field) {
-  word = entry_code(field) else fail field.mistake(
-    `expected "tolerance:", "max step:" or an entry such as "code 3: 0.290"`
-  )
+// The line gives a value of the right kind, for something that no earlier line gave.
+spec fn is_right(lines: [Field], at: Int) -> Bool {
+  require 0 <= at < lines.size
 
-  code = field.code(word)
-  if depths.has(code) { fail field.mistake("code {code} is already in the table") }
-  depths[code] = field.measurement(field.value)
+  subject = subject_of(lines[at]) else return false
+  value = lines[at].value
+  (every earlier in 0..at { subject_of(lines[earlier]) != subject })
+    and if subject is :max_step {
+      value.parse_digits(10) is not none
+    } else {
+      numbers.is_measurement(value)
+    }
+}
+
+spec fn is_right_up_to(lines: [Field], end: Int) -> Bool {
+  require 0 <= end <= lines.size
+
+  every at in 0..end { is_right(lines, at) }
+}
+
+spec fn gives(lines: [Field], subject: Subject) -> Bool {
+  any field in lines { subject_of(field) == subject }
+}
+
+spec fn is_complete(lines: [Field]) -> Bool {
+  gives(lines, :tolerance)
+    and gives(lines, :max_step)
+    and any field in lines { subject_of(field) is some(:entry(_)) }
+}
+
+// The blank has the value that this line gives.
+spec fn agrees_with(blank: Blank, field: Field) -> Bool {
+  subject = subject_of(field) else return false
+  match subject {
+    :tolerance => Length.read(field.value) == blank.tolerance
+    :max_step => field.value.parse_digits(10) == blank.max_step
+    :entry(code) => blank.depths.get(code) is some(entry) and entry.written == field.value
+  }
+}
+
+fn read_subject(field: Field) -> Subject {
+  claim if succeeds { subject_of(field) == result } else { subject_of(field) is none }
+  claim if fails mistake { mistake.line == field.line }
+
+  if field.is_labeled("tolerance") { return :tolerance }
+  if field.is_labeled("max step") { return :max_step }
+  if field.label.cut(' ') is (first_word, some(word)) and first_word.equals_no_case_ascii("code") {
+    return :entry(field.code(word))
+  }
+
+  fail field.mistake(`expected "tolerance:", "max step:" or an entry such as "code 3: 0.290"`)
 }
 
 fn read_max_step(field: Field) -> Int {
@@ -37,21 +90,61 @@ fn missing(what: Str) -> Mistake { Mistake { line: none, message: "the table has
 pub fn read(text: Str) -> Blank {
   claim never panics
 
+  // The blank has what each line gives, and no entry that isn't on a line.
+  spec given = fields.read(text)
+  claim if succeeds {
+    every field in given { agrees_with(result, field) }
+  }
+
+  claim if succeeds {
+    every code, _ in result.depths { gives(given, :entry(code)) }
+  }
+
+  // A table is accepted exactly when each line is right and nothing is left out.
+  claim succeeds == (is_complete(given) and is_right_up_to(given, given.size))
+
+  // A complaint points to the first line that's wrong, or to none if they're all right.
+  claim if fails mistake { (mistake.line is none) == is_right_up_to(given, given.size) }
+  claim if fails mistake {
+    every at in 0..given.size {
+      if is_right_up_to(given, at) and not is_right(given, at) { mistake.line == given[at].line }
+    }
+  }
+
   lines = fields.read(text)
   var depths = Map<Code, Measurement>(), tolerance: Length? = none, max_step: Int? = none
   for at, field in lines {
-    if field.is_labeled("tolerance") {
-      refuse_repeat(field, "tolerance", lines[..at])
-      tolerance = field.measurement(field.value).length
-    } else if field.is_labeled("max step") {
-      refuse_repeat(field, "max step", lines[..at])
-      max_step = read_max_step(field)
-    } else {
-      add_entry(edit depths, field)
+    invariant is_right_up_to(lines, at)
+    invariant every code: Code { depths.has(code) == gives(lines[..at], :entry(code)) }
+    invariant (tolerance is not none) == gives(lines[..at], :tolerance)
+    invariant (max_step is not none) == gives(lines[..at], :max_step)
+    invariant every done in lines[..at] {
+      match subject_of(done) {
+        some(:tolerance) => Length.read(done.value) == tolerance
+        some(:max_step) => done.value.parse_digits(10) == max_step
+        some(:entry(code)) => depths.get(code) is some(entry) and entry.written == done.value
+        none => false
+      }
+    }
+
+    match read_subject(field) {
+      :tolerance => {
+        refuse_repeat(field, "tolerance", lines[..at])
+        tolerance = field.measurement(field.value).length
+      }
+      :max_step => {
+        refuse_repeat(field, "max step", lines[..at])
+        max_step = read_max_step(field)
+      }
+      :entry(code) => {
+        if depths.has(code) { fail field.mistake("code {code} is already in the table") }
+        depths[code] = field.measurement(field.value)
+      }
     }
   }
 
   if depths.is_empty() { fail missing(`entries, such as "code 3: 0.290"`) }
+  prove gives(lines, :entry(depths.keys()[0]))
   Blank {
     depths,
     tolerance: tolerance else fail missing(`"tolerance:" line`),
