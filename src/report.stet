@@ -1,13 +1,16 @@
 // Converts a whole file of cards, and puts each fault into words.
 import ./blank { Blank }
 import ./card { Direction }
-import ./card_file
+import ./card_file { CardLines }
 import ./conversion { Fault }
 import ./fields { Mistake }
 import ./numbers { Length, Measurement }
 
 // The cards that were converted, and what was wrong with the rest, both in the file's order.
 pub data Report { output: Text, mistakes: List<Mistake> }
+
+// What becomes of one card.
+type Verdict = printed(Text) | rejected(List<Mistake>)
 
 fn length_text(length: Length) -> Text { length.text().without_trailing_zeros() }
 
@@ -22,8 +25,22 @@ fn why_doubtful(blank: Blank, measured: Measurement) -> Text {
   "{measured.written} is within {tolerance} of {entries.join(" and ")}"
 }
 
+// The message begins with the fault's cut, or both cuts of a step, and the end they're counted
+// from.
+spec fn names(message: [u8], fault: Fault, direction: Direction) -> Bool {
+  end = if direction is :handle_to_tip { " from the handle" } else { " from the tip" }
+  message.starts_with(match fault {
+    :unknown_code(at, _) => "cut " + signed_decimal(at + 1) + end + " has code"
+    :doubtful(at, _) => "cut " + signed_decimal(at + 1) + end + " is doubtful"
+    :too_steep(at, _, _) =>
+      "cuts " + signed_decimal(at + 1) + " and " + signed_decimal(at + 2) + end
+  })
+}
+
 // Cuts are numbered from 1, starting at the end where the card starts.
 fn describe(fault: Fault, blank: Blank, direction: Direction) -> Text {
+  claim names(result, fault, direction)
+
   counting = "from the {direction.start}"
   match fault {
     :unknown_code(at, code) => "cut {at + 1} {counting} has code {code}, which isn't in the table"
@@ -34,28 +51,73 @@ fn describe(fault: Fault, blank: Blank, direction: Direction) -> Text {
   }
 }
 
-// A card that's rejected adds nothing to the output, and doesn't hold up the others.
-pub fn convert_cards(blank: Blank, text: Str) -> Report {
-  var converted = List<Text>(), mistakes = List<Mistake>()
-  groups = card_file.split(fields.read(text))
-  if groups.is_empty() {
-    mistakes.push(Mistake { line: none, message: "there are no cards" })
+// Gives one card's printed form, or else what's wrong with it.
+fn judge(blank: Blank, lines: CardLines) -> Verdict {
+  claim if result is :rejected(mistakes) { mistakes.size > 0 }
+
+  // A card that isn't well formed gets one complaint, at the line that's at fault.
+  claim if card_file.line_at_fault(lines) is some(line) {
+    result is :rejected([mistake]) and mistake.line == line
   }
 
-  for lines in groups {
-    read = card_file.read(lines) catch mistake {
-      mistakes.push(mistake)
-      continue
-    }
-
+  // Any other is printed as it was converted, or has each fault reported at its line of cuts.
+  claim if card_file.read(lines) returns read {
     match conversion.convert(blank, read.card) {
-      :converted(output) => converted.push(output.text())
-      :refused(faults) => for fault in faults {
-        mistakes.push(Mistake {
-          line: read.cuts_line,
-          message: describe(fault, blank, read.card.direction),
-        })
-      }
+      :converted(output) => result is :printed(text) and output.is_printed_as(text)
+      :refused(faults) => result is :rejected(mistakes)
+        and mistakes.size == faults.size
+        and every at, mistake in mistakes {
+          mistake.line == lines[2].line and names(mistake.message, faults[at], read.card.direction)
+        }
+    }
+  }
+
+  read = card_file.read(lines) catch mistake { return :rejected([mistake]) }
+  match conversion.convert(blank, read.card) {
+    :converted(output) => :printed(output.text())
+    :refused(faults) => :rejected(faults.map(fault => Mistake {
+      line: read.cuts_line,
+      message: describe(fault, blank, read.card.direction),
+    }))
+  }
+}
+
+spec fn printed_in(verdict: Verdict) -> List<Text> {
+  if verdict is :printed(text) { [text] } else { [] }
+}
+
+spec fn complaints_in(verdict: Verdict) -> List<Mistake> {
+  if verdict is :rejected(mistakes) { mistakes } else { [] }
+}
+
+pub fn convert_cards(blank: Blank, text: Str) -> Report {
+  claim never panics
+  claim terminates
+
+  // A card that's rejected adds nothing to the output, and every other is printed once, in order.
+  spec cards = card_file.split(fields.read(text))
+  claim result.output == cards.flat_map(lines => printed_in(judge(blank, lines))).join("\n")
+
+  // The complaints are those about the rejected cards, in order, or else that there are no cards.
+  claim if cards.size > 0 {
+    result.mistakes == cards.flat_map(lines => complaints_in(judge(blank, lines)))
+  } else {
+    result.mistakes.size == 1
+  }
+
+  groups = card_file.split(fields.read(text))
+  if groups.is_empty() {
+    return Report { output: "", mistakes: [Mistake { line: none, message: "there are no cards" }] }
+  }
+
+  var converted = List<Text>(), mistakes = List<Mistake>()
+  for at, lines in groups {
+    invariant converted == groups[..at].flat_map(done => printed_in(judge(blank, done)))
+    invariant mistakes == groups[..at].flat_map(done => complaints_in(judge(blank, done)))
+
+    match judge(blank, lines) {
+      :printed(card_text) => converted.push(card_text)
+      :rejected(found) => mistakes.append(found)
     }
   }
 
