@@ -25,7 +25,7 @@ spec fn states(field: Field, direction: Direction) -> Bool {
 }
 
 // The field is a line of cuts, and its words are these cuts: all of them, and in this order.
-spec fn lists(field: Field, cuts: Cuts) -> Bool {
+pub spec fn lists(field: Field, cuts: Cuts) -> Bool {
   field.label.equals_no_case_ascii(cuts.label()) and field.value.word_list() == cuts.words()
 }
 

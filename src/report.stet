@@ -1,10 +1,12 @@
 // Converts a whole file of cards, and puts each fault into words.
 import ./blank { Blank }
-import ./card { Direction }
+import ./card { Card, Direction }
 import ./card_file { CardLines }
 import ./conversion { Fault }
-import ./fields { Mistake }
+import ./fields { Field, Mistake }
 import ./numbers { Length, Measurement }
+
+part proofs/same_key
 
 // The cards that were converted, and what was wrong with the rest, both in the file's order.
 pub data Report { output: Text, mistakes: List<Mistake> }

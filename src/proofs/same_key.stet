@@ -1,0 +1,107 @@
+// The harm that must never happen: a printed card that isn't the key that was written.
+//
+// This compares the words that came in with the words that go out. It names none of the steps in
+// between, so that a mistake in one of their claims can't hide here too.
+part of report
+
+spec fn is_entry_for(blank: Blank, code_word: [u8], measurement_word: [u8]) -> Bool {
+  code = code_word.parse_digits(10) else return false
+  blank.depths.get(code) is some(entry) and entry.written == measurement_word
+}
+
+spec fn is_only_fit(blank: Blank, code_word: [u8], measurement_word: Str) -> Bool {
+  code = code_word.parse_digits(10) else return false
+  Length.read(measurement_word) is some(length) and blank.fits_only(code, length)
+}
+
+spec fn can_be_cut(blank: Blank, code_words: [[u8]]) -> Bool {
+  every at in 1..code_words.size {
+    code_words[at - 1].parse_digits(10) is some(from)
+      and code_words[at].parse_digits(10) is some(to)
+      and (from - to).abs() <= blank.max_step
+  }
+}
+
+// The printed line is a label of the other kind, and then each written cut converted in its place.
+spec fn has_the_same_cuts(blank: Blank, written: Field, printed_line: [u8]) -> Bool {
+  given = written.value.words().list()
+  printed = printed_line.word_list()
+  printed.size == 1 + given.size
+    and if written.label.equals_no_case_ascii("codes") {
+      printed[0] == "measurements:"
+        and can_be_cut(blank, written.value.word_list())
+        and every at, word in given { is_entry_for(blank, word, printed[1 + at]) }
+    } else {
+      printed[0] == "codes:"
+        and can_be_cut(blank, printed[1..])
+        and every at, word in given { is_only_fit(blank, printed[1 + at], word) }
+    }
+}
+
+pub proof fn printed_key_is_the_written_key(blank: Blank, lines: CardLines) {
+  claim if judge(blank, lines) is :printed(text) {
+    printed = text.line_list()
+    lines.size == 3
+      and printed.size == 3
+      and printed[0] == "card: " + lines[0].value
+      and printed[1].starts_with("direction: ")
+      and lines[1].value.equals_no_case_ascii(printed[1]["direction: ".size..])
+      and has_the_same_cuts(blank, lines[2], printed[2])
+  }
+
+  if judge(blank, lines) is :printed(text) {
+    prove card_file.read(lines) returns _
+    if card_file.read(lines) returns read {
+      prove conversion.convert(blank, read.card) is :converted(_)
+      if conversion.convert(blank, read.card) is :converted(output) {
+        prove output.is_printed_as(text)
+        cuts_are_kept(blank, lines[2], read.card, output, text.line_list()[2])
+        prove lines[1].value.equals_no_case_ascii(text.line_list()[1]["direction: ".size..])
+      }
+    }
+  }
+}
+
+proof fn cuts_are_kept(
+  blank: Blank,
+  written: Field,
+  input: Card,
+  output: Card,
+  printed_line: [u8],
+) {
+  require card_file.lists(written, input.cuts)
+  require conversion.convert(blank, input) == :converted(output)
+  require printed_line.word_list() == [output.cuts.label() + ":"] + output.cuts.words()
+  claim has_the_same_cuts(blank, written, printed_line)
+
+  spec given = written.value.words().list()
+  spec printed = printed_line.word_list()
+  prove printed[1..] == output.cuts.words()
+  prove given.size == input.cuts.count() and printed.size == 1 + given.size
+  if input.cuts is :codes(codes) and output.cuts is :measurements(measurements) {
+    codes_read_back(codes)
+    prove written.label.equals_no_case_ascii("codes")
+    prove can_be_cut(blank, written.value.word_list())
+    prove every at, word in given {
+      word == decimal(codes[at]) and printed[1 + at] == measurements[at].written
+    }
+
+    prove every at, word in given { is_entry_for(blank, word, printed[1 + at]) }
+  } else if input.cuts is :measurements(measurements) and output.cuts is :codes(codes) {
+    codes_read_back(codes)
+    prove not written.label.equals_no_case_ascii("codes")
+    prove can_be_cut(blank, printed[1..])
+    prove every at, word in given {
+      word == measurements[at].written and printed[1 + at] == decimal(codes[at])
+    }
+
+    prove every at, word in given { Length.read(word) == measurements[at].length }
+    prove every at, word in given { is_only_fit(blank, printed[1 + at], word) }
+  }
+}
+
+proof fn codes_read_back(codes: [numbers.Code]) {
+  claim every code in codes { decimal(code).parse_digits(10) == code } by {
+    number_reads_back(code, 0)
+  }
+}
