@@ -6,7 +6,7 @@ import io
 import printf
 import ./blank_file
 import ./fields { Mistake }
-import ./report
+import ./report { Report }
 
 const card_rejected: u8 = 1
 const cannot_start: u8 = 2
@@ -36,6 +36,17 @@ fn print_mistake(file_name: Str, mistake: Mistake) {
   io.print_error(printf.replace_control_chars("{place}: {mistake.message}"))
 }
 
+// Prints the cards and then the complaints, even if the cards were lost. Returns the exit code.
+fn deliver(outcome: Report, file_name: Str) -> u8 {
+  var exit_code: u8 = if outcome.mistakes.is_empty() { 0 } else { card_rejected }
+  io.write_stdout(outcome.output) catch e {
+    exit_code = io.report(output_lost, "bitting: the output is incomplete: {e}")
+  }
+
+  for mistake in outcome.mistakes { print_mistake(file_name, mistake) }
+  exit_code
+}
+
 fn main() -> u8 {
   options = cli.read<Options>("bitting") catch e { return cli.report(e) }
   table_text = read_text(options.blank.path()) catch e {
@@ -52,11 +63,5 @@ fn main() -> u8 {
     return io.report(cannot_start, "bitting: {e}")
   }
 
-  outcome = report.convert_cards(key_blank, cards_text)
-  io.write_stdout(outcome.output) catch e {
-    return io.report(output_lost, "bitting: the output is incomplete: {e}")
-  }
-
-  for mistake in outcome.mistakes { print_mistake(cards_file?.text() else "<stdin>", mistake) }
-  if outcome.mistakes.is_empty() { 0 } else { card_rejected }
+  deliver(report.convert_cards(key_blank, cards_text), cards_file?.text() else "<stdin>")
 }

@@ -32,6 +32,12 @@ expect_exit 1 "$PROGRAM" blank steep
 expect_text err 'steep:3: cuts 2 and 3 from the tip'
 diff /dev/null out
 
+# A complaint is still made if the other cards can't be written.
+cat cards steep > mixed
+expect_exit 3 sh -c '"$PROGRAM" blank mixed 1< /dev/null'
+expect_text err 'mixed:6: cuts 2 and 3 from the tip'
+expect_text err 'the output is incomplete'
+
 expect_exit 2 "$PROGRAM" blank missing
 expect_text err 'no such file or folder'
 
