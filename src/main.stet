@@ -38,6 +38,16 @@ fn print_mistake(file_name: Str, mistake: Mistake) {
 
 // Prints the cards and then the complaints, even if the cards were lost. Returns the exit code.
 fn deliver(outcome: Report, file_name: Str) -> u8 {
+  claim result == output_lost or io.printed() == outcome.output
+  claim result
+    == if io.write_stdout failed _ { 3 } else if outcome.mistakes.size > 0 { 1 } else { 0 }
+
+  // Each complaint is made once, in order.
+  claim print_mistake.calls.size == outcome.mistakes.size
+  claim before print_mistake(_, mistake) {
+    outcome.mistakes.get(print_mistake.calls.size) == mistake
+  }
+
   var exit_code: u8 = if outcome.mistakes.is_empty() { 0 } else { card_rejected }
   io.write_stdout(outcome.output) catch e {
     exit_code = io.report(output_lost, "bitting: the output is incomplete: {e}")
@@ -48,6 +58,26 @@ fn deliver(outcome: Report, file_name: Str) -> u8 {
 }
 
 fn main() -> u8 {
+  // What's delivered is the conversion of the cards that were read, by the table that was read.
+  claim before blank_file.read(text) { last read_text returned text }
+  claim before report.convert_cards(key_blank, text) {
+    read_text.calls.size == 2
+      and last read_text returned text
+      and last blank_file.read returned read
+      and identical(read, key_blank)
+  }
+
+  claim before deliver(outcome, _) { last report.convert_cards returned outcome }
+  claim deliver.calls.size <= 1
+  claim every deliver returned exit_code { result == exit_code }
+
+  // Unless the command line or a file is refused, the cards are delivered.
+  claim deliver called or cli.report called or result == 2
+  claim deliver called or cli.report called or read_text failed _ or blank_file.read failed _
+
+  // Nothing else goes to standard output, except for --help.
+  claim never uses Stdout except [deliver, cli.read, cli.report]
+
   options = cli.read<Options>("bitting") catch e { return cli.report(e) }
   table_text = read_text(options.blank.path()) catch e {
     return io.report(cannot_start, "bitting: {e}")
