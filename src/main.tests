@@ -120,7 +120,11 @@ test "matches a plain model" (blank: model.Table, first: model.Sample, rest: Lis
 
 // Most generated cards have some fault, so this makes sure of the ones that convert.
 test "matches the model on every card of three cuts" with scenarios {
-  blank = model.Table { depths: [8, 5, 1, 3], tolerance: each(0, 1), max_step: 2 }
+  // The second table skips codes and is out of order, so a step isn't a distance between its lines.
+  codes = each([0, 1, 2, 3], [10, 2, 7, 9])
+  depths = [8, 5, 1, 3]
+  entries = List.filled_by(4, at => model.Entry { code: codes[at], depth: depths[at] })
+  blank = model.Table { first: entries[0], rest: entries[1..], tolerance: each(0, 1), max_step: 2 }
   starts_at_tip = each(true, false)
   is_measured = each(true, false)
   samples = List.filled_by(1000, n => model.Sample {

@@ -3,9 +3,19 @@
 
 type Small = Int where 0 <= it <= 3
 type Depth = Int where 0 <= it <= 9
+type Code = Int where 0 <= it <= 12
 
-// An entry's code is its place in `depths`, which may be unsorted or have repeats.
-pub data Table { depths: [Depth; 4], tolerance: Small, max_step: Small }
+pub data Entry { code: Code, depth: Depth }
+
+// The entries may come in any order, skip codes and share a depth. The lines for the tolerance and
+// the maximum step go in among them, after as many lines as `limits_at` says.
+pub data Table {
+  first: Entry,
+  rest: List<Entry>,
+  tolerance: Small,
+  max_step: Code,
+  limits_at: (Small, Small) = (0, 1),
+}
 
 pub data Sample { starts_at_tip: Bool?, is_measured: Bool, first: Depth, rest: List<Depth> }
 
@@ -13,26 +23,46 @@ pub data Run { input: Text, stdout: Text, stderr: Text }
 
 fn inches(thousandths: Int) -> Text { "0.{thousandths.zero_pad(3)}" }
 
+// The program refuses a code that's given twice, so only its first entry is written.
+fn Table.entries(self) -> List<Entry> {
+  var entries: List<Entry> = [@first]
+  for entry in @rest {
+    if entries.all(earlier => earlier.code != entry.code) { entries.push(entry) }
+  }
+
+  entries
+}
+
 pub fn Table.text(self) -> Text {
-  var text = "tolerance: {inches(@tolerance)}\nmax step: {@max_step}\n"
-  for code, depth in @depths { text += "code {code}: {inches(depth)}\n" }
-  text
+  var lines = @entries().map(entry => "code {entry.code}: {inches(entry.depth)}\n")
+  lines.insert(min(@limits_at.0, lines.size), "tolerance: {inches(@tolerance)}\n")
+  lines.insert(min(@limits_at.1, lines.size), "max step: {@max_step}\n")
+  lines.join("")
+}
+
+// The codes that a card can have: the table's own, and the lowest one that it lacks.
+fn Table.card_codes(self) -> List<Int> {
+  codes = @entries().map(entry => Int(entry.code))
+  var unknown = 0
+  while codes.has(unknown) { unknown += 1 }
+  codes + [unknown]
 }
 
 // Returns the output's line of cuts, and the complaints that would hold it back.
 fn judge(blank: Table, is_measured: Bool, cuts: [Int], start: Str) -> (Text, List<Text>) {
-  fitting = cuts.map(cut => [0, 1, 2, 3].filter(code => {
-    if is_measured { (blank.depths[code] - cut).abs() <= blank.tolerance } else { code == cut }
+  fitting = cuts.map(cut => blank.entries().filter(entry => {
+    if is_measured { (entry.depth - cut).abs() <= blank.tolerance } else { entry.code == cut }
   }))
 
   var line = if is_measured { "codes:" } else { "measurements:" }, complaints = List<Text>()
   tolerance = if blank.tolerance == 0 { "0" } else { inches(blank.tolerance) }
-  for at, codes in fitting {
+  for at, entries in fitting {
     cut = "cut {at + 1} from the {start}"
     doubtful = "{cut} is doubtful: {inches(cuts[at])}"
-    if codes is [code] {
-      line += if is_measured { " {code}" } else { " {inches(blank.depths[code])}" }
-      if fitting.get(at + 1) is some([next]) and (next - code).abs() > blank.max_step {
+    if entries is [Entry { code, depth }] {
+      line += if is_measured { " {code}" } else { " {inches(depth)}" }
+      if fitting.get(at + 1) is some([Entry { code: next, .. }])
+          and (next - code).abs() > blank.max_step {
         complaints.push(
           "cuts {at + 1} and {at + 2} from the {start} have codes {code} and {next}, "
             + "a step of {(next - code).abs()}, but the maximum is {blank.max_step}"
@@ -40,11 +70,11 @@ fn judge(blank: Table, is_measured: Bool, cuts: [Int], start: Str) -> (Text, Lis
       }
     } else if not is_measured {
       complaints.push("{cut} has code {cuts[at]}, which isn't in the table")
-    } else if codes.is_empty() {
+    } else if entries.is_empty() {
       complaints.push("{doubtful} isn't within {tolerance} of any table entry")
     } else {
-      entries = codes.map(code => "code {code} ({inches(blank.depths[code])})")
-      complaints.push("{doubtful} is within {tolerance} of {entries.join(" and ")}")
+      near = entries.map(entry => "code {entry.code} ({inches(entry.depth)})")
+      complaints.push("{doubtful} is within {tolerance} of {near.join(" and ")}")
     }
   }
 
@@ -54,10 +84,14 @@ fn judge(blank: Table, is_measured: Bool, cuts: [Int], start: Str) -> (Text, Lis
 // Writes the samples as cards of three lines each, and says what the program should print.
 pub fn expected_run(blank: Table, samples: [Sample]) -> Run {
   var input = "", printed = List<Text>(), stderr = ""
+  codes = blank.card_codes()
   for at, sample in samples {
-    // Of the five codes that a card can have, one isn't in the table.
-    cuts =
-      ([sample.first] + sample.rest).map(cut => if sample.is_measured { Int(cut) } else { cut % 5 })
+    cuts = ([sample.first] + sample.rest).map(cut => if sample.is_measured {
+      Int(cut)
+    } else {
+      codes[cut % codes.size]
+    })
+
     words = cuts.map(cut => if sample.is_measured { inches(cut) } else { "{cut}" })
     cuts_line = "{if sample.is_measured { "measurements" } else { "codes" }}: {words.join(" ")}\n"
     place = "<stdin>:{3 * at + 3}"
