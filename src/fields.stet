@@ -24,7 +24,9 @@ spec fn is_read_from(field: Field, line: [u8]) -> Bool {
 fn single_spaced(text: Str) -> Text {
   claim is_respaced(result, text)
 
+  // No word is empty or has a space in it, so joining them keeps them apart.
   proof spacing.joined_words_split(text.words().remaining())
+
   text.words().list().join(" ")
 }
 

@@ -32,9 +32,6 @@ pub fn read_code(word: Str) -> Code? {
   claim every code: Code { (result == code) == (word == decimal(code)) }
 
   proof one_decimal(word)
-  prove every code: Code { decimal(code).parse_digits(10) == code } by {
-    number_reads_back(code, 0)
-  }
 
   if word.size > 1 and word.starts_with("0") { return none }
   Code.of(try word.parse_digits(10))

@@ -115,6 +115,8 @@ pub fn convert_cards(blank: Blank, text: Str) -> Report {
   var converted = List<Text>(), mistakes = List<Mistake>()
   for at, lines in groups {
     invariant converted == groups[..at].flat_map(done => printed_in(judge(blank, done)))
+
+    // The cards that are done and weren't printed have had their complaints.
     invariant mistakes == groups[..at].flat_map(done => complaints_in(judge(blank, done)))
 
     match judge(blank, lines) {

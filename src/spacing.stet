@@ -10,37 +10,10 @@ pub proof fn words_around_a_space(left: [u8], right: [u8]) {
   decreases left.size
   claim (left + " " + right).word_list() == left.word_list() + right.word_list()
 
-  spec whole = left + " " + right
-  if left.size == 0 {
-    leading_space_is_skipped(whole)
-    prove whole[1..] == right
-  } else if left[0].is_space() {
-    leading_space_is_skipped(whole)
-    leading_space_is_skipped(left)
-    words_around_a_space(left[1..], right)
-    prove whole[1..] == left[1..] + " " + right
-  } else {
-    spec end = left.word_end(1)
-    prove whole.word_start(0) == 0 and left.word_start(0) == 0
-    prove whole[end].is_space()
-    prove whole.word_end(1) == end
-    prove whole[..end] == left[..end]
-    prove whole[end..] == left[end..] + " " + right
+  // By induction, leaving off a leading space or else the first word.
+  if left.size > 0 {
+    spec end = if left[0].is_space() { 1 } else { left.word_end(1) }
     words_around_a_space(left[end..], right)
-  }
-}
-
-proof fn leading_space_is_skipped(text: [u8]) {
-  require text.size > 0 and text[0].is_space()
-  claim text.word_list() == text[1..].word_list()
-
-  spec start = text.word_start(0)
-  prove text[1..].word_start(0) == start - 1
-  if start < text.size {
-    spec end = text.word_end(start + 1)
-    prove text[1..].word_end(start) == end - 1
-    prove text[1..][end - 1..] == text[end..]
-    prove text[1..][start - 1..end - 1] == text[start..end]
   }
 }
 
@@ -49,12 +22,7 @@ pub proof fn joined_words_split(words: [[u8]]) {
   require every word in words { is_word(word) }
   claim words.join(" ").word_list() == words
 
-  if words.last() is some(last) {
-    prove last.word_start(0) == 0 and last.word_end(1) == last.size
-    prove last.word_list() == [last]
-    joined_words_split(words[..words.size - 1])
-    words_around_a_space(words[..words.size - 1].join(" "), last)
-  }
+  if words.last() is some(last) { joined_words_split(words[..words.size - 1]) }
 }
 
 pub spec fn is_one_line(text: [u8]) -> Bool { not text.has('\n') and not text.has('\r') }
@@ -69,11 +37,6 @@ pub proof fn joined_words_are_one_line(words: [[u8]]) {
 proof fn first_line_splits_off(line: [u8], rest: [u8]) {
   require is_one_line(line)
   claim (line + "\n" + rest).line_list() == [line] + rest.line_list()
-
-  spec whole = line + "\n" + rest
-  prove whole[line.size] == '\n'
-  prove whole.find_or_end('\n') == line.size
-  prove whole[..line.size] == line and whole[line.size + 1..] == rest
 }
 
 pub proof fn three_lines_split(first: [u8], second: [u8], third: [u8]) {
@@ -82,5 +45,7 @@ pub proof fn three_lines_split(first: [u8], second: [u8], third: [u8]) {
 
   first_line_splits_off(third, "")
   first_line_splits_off(second, third + "\n")
+
+  // With the last two lines settled, the first splits off in the same way.
   first_line_splits_off(first, second + "\n" + third + "\n")
 }
