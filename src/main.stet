@@ -28,10 +28,26 @@ data Options {
 Options is cli.Cli { blank as "TABLE", cards as "CARDS" }
 
 // Bytes that aren't UTF-8 become U+FFFD, which is a mistake on any line but a comment.
-fn read_text(path: Path?) -> Text { io.reader_or_stdin(path).read_all().utf8_lossy() }
+fn read_text(path: Path?) -> Text {
+  claim if succeeds {
+    last io.Reader.read_all returned bytes and result == bytes.utf8_lossy()
+  }
+
+  io.reader_or_stdin(path).read_all().utf8_lossy()
+}
 
 // A message may quote the input, so it's cleared of anything that a terminal would act on.
 fn print_mistake(file_name: Str, mistake: Mistake) {
+  claim io.print_error.calls.size == 1
+  claim before io.print_error(text) { last printf.replace_control_chars returned text }
+  claim before printf.replace_control_chars(text) {
+    if mistake.line is some(line) {
+      text == file_name + ":" + signed_decimal(line) + ": " + mistake.message
+    } else {
+      text == file_name + ": " + mistake.message
+    }
+  }
+
   place = if mistake.line is some(line) { "{file_name}:{line}" } else { "{file_name}" }
   io.print_error(printf.replace_control_chars("{place}: {mistake.message}"))
 }
@@ -72,8 +88,8 @@ fn main() -> u8 {
   claim every deliver returned exit_code { result == exit_code }
 
   // Unless the command line or a file is refused, the cards are delivered.
-  claim deliver called or cli.report called or result == 2
-  claim deliver called or cli.report called or read_text failed _ or blank_file.read failed _
+  claim deliver called or cli.read failed _ or result == 2
+  claim deliver called or cli.read failed _ or read_text failed _ or blank_file.read failed _
 
   // Nothing else goes to standard output, except for --help.
   claim never uses Stdout except [deliver, cli.read, cli.report]

@@ -1,7 +1,7 @@
 // The harm that must never happen: a printed card that isn't the key that was written.
 //
-// This compares the words that came in with the words that go out. It names none of the steps in
-// between, so that a mistake in one of their claims can't hide here too.
+// The claim compares the words that came in with the words that go out. It names none of the steps
+// in between, so that a slip in one of their claims can't hide here too.
 part of report
 
 spec fn is_entry_for(blank: Blank, code_word: [u8], measurement_word: [u8]) -> Bool {
