@@ -26,7 +26,8 @@
 - A measurement is printed as the table spells it.
 - A card needs at least one cut. The table doesn't say how many a key has, so that isn't checked.
 - A step next to a doubtful or unknown cut isn't judged, but the card's other steps are.
-- Only the first syntax mistake is reported for a table, and for each card.
+- Only the first syntax mistake is reported for a table, and for each card. What a table leaves out
+  is reported only once its lines are all right.
 - Any stray line after a card's cuts rejects that card, since it may be more of its cuts.
 - A name can't be empty, hold control characters, or be anything but UTF-8. Runs of spaces in it
   become one. Two cards may share a name.

@@ -59,20 +59,49 @@ cuts from 1 at the end where the card starts.
 | 0 | Every card was converted. |
 | 1 | A card was rejected, or there were no cards. |
 | 2 | The command line or the table is wrong, or a file can't be read. Nothing was converted. |
-| 3 | The output couldn't be written in full. |
+| 3 | The output couldn't be written in full. Any mistakes are still reported. |
 
 ## What's proved
-A card is accepted only if its second line states a direction, and that's the direction it gets.
-Then, for every table and card that has been read:
-- Converting keeps the card's name, its direction, and the number and order of its cuts.
-- A code becomes exactly its measurement in the table.
+These hold for any text in the two files.
+
+**Reading**
+- Each line that isn't blank or a comment is read once, with its own number and its words in order.
+  Each `card:` line begins a card, which has all the lines up to the next.
+- A table is accepted exactly when its lines are all right, none gives a value twice, and it has a
+  tolerance, a maximum step and an entry. It then has just the values that its lines give.
+- A card is read exactly when it has a name, a direction and a line of cuts, and nothing more. It
+  gets the direction that it states, and its cuts are that line's words, all of them and in order.
+- Otherwise the complaint points to the first line that's wrong. For a card that ends early, that's
+  its last line, and for a table that leaves something out, there's no line.
+
+**Converting**
+- A code becomes exactly its measurement in the table, as the table spells it.
 - A measurement becomes a code only if it's within tolerance of that entry and of no other.
 - No converted card has neighboring codes that differ by more than the maximum step.
-- The conversion refuses a card only for an unknown code, a doubtful measurement or a step that's
-  too large, and lists every one of those with its position. It can't crash.
+- A card that has been read is refused only for an unknown code, a doubtful measurement or a step
+  that's too large. Each of those gets a complaint at the line of cuts, which names the cut, or both
+  cuts of the step, and the end that they're counted from.
 - Codes that are converted and then converted back may be doubtful, but are never a different key.
 
-The rest is only tested: splitting a file into lines and cards, reading the table and the cuts,
-printing the cards (their direction included), the messages with their line and cut numbers, and
-the exit codes. The tests compare the whole command with an independent model, and run 100,000
-cards through it and back.
+**Printing**
+- A printed card has three lines: the name that was written, the direction that was written, and one
+  converted cut for each written cut, in the same order.
+- A rejected card adds nothing to the output, and gets at least one complaint. Every other card is
+  printed once, in the file's order.
+- Once both files are read and the table is accepted, the command prints those cards and nothing
+  else on standard output, unless the write fails, and makes each complaint once, as `FILE:LINE`.
+  It exits with 3 if the write failed, or else with 1 if there was a complaint, or else with 0. If
+  a file can't be read or the table is wrong, it exits with 2.
+- Reading a table's text and converting the cards' text can't crash, short of running out of memory.
+
+## What's only tested
+- The command line: which file is opened as the table and which as the cards, the file name in a
+  complaint, and `--help`.
+- That a mistake in the table is shown. Its line and the exit code are proved.
+- The rest of each message's wording, such as the entries that a doubtful measurement is near.
+- That the printed text can be read as cards again. The round trip above is proved of the cards,
+  and not of their text.
+
+The proofs trust Stet's library to read and write the bytes, and to read a decimal number. The tests
+compare the whole command with an independent model, on tables that skip codes and list them in any
+order, and run 100,000 cards through it and back.
