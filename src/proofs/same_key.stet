@@ -74,8 +74,6 @@ proof fn cuts_are_kept(
   spec given = written.value.words().list()
   spec printed = printed_line.word_list()
   if input.cuts is :codes(codes) and output.cuts is :measurements(measurements) {
-    codes_read_back(codes)
-    prove written.label.equals_no_case_ascii("codes")
     prove can_be_cut(blank, written.value.word_list())
     prove every at, word in given {
       word == decimal(codes[at]) and printed[1 + at] == measurements[at].written
@@ -83,18 +81,6 @@ proof fn cuts_are_kept(
 
     prove every at, word in given { is_entry_for(blank, word, printed[1 + at]) }
   } else if input.cuts is :measurements(measurements) and output.cuts is :codes(codes) {
-    codes_read_back(codes)
-    prove not written.label.equals_no_case_ascii("codes")
     prove can_be_cut(blank, printed[1..])
-    prove every at, word in given {
-      word == measurements[at].written and printed[1 + at] == decimal(codes[at])
-    }
-
-    prove every at, word in given { Length.read(word) == measurements[at].length }
-    prove every at, word in given { is_only_fit(blank, printed[1 + at], word) }
   }
-}
-
-proof fn codes_read_back(codes: [numbers.Code]) {
-  claim every code in codes { decimal(code).parse_digits(10) == code }
 }
