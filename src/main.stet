@@ -87,8 +87,9 @@ fn main() -> u8 {
   claim deliver.calls.size <= 1
   claim every deliver returned exit_code { result == exit_code }
 
-  // Unless the command line or a file is refused, the cards are delivered.
-  claim deliver called or cli.read failed _ or result == 2
+  // A file that can't be used makes the exit code 2. Only that or a wrong command line holds back
+  // all of the cards.
+  claim if read_text failed _ or blank_file.read failed _ { result == 2 }
   claim deliver called or cli.read failed _ or read_text failed _ or blank_file.read failed _
 
   // Nothing else goes to standard output, except for --help.
