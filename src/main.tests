@@ -88,6 +88,24 @@ test "a byte that isn't UTF-8 spoils only its own card, and is harmless in a com
   })
 }
 
+test "a comment doesn't swallow the cards after it, however their lines end" with scenarios {
+  with_tool(() => {
+    added = "# From the other shop\n{example_cards}".replace("\n", each("\r", "\u{2028}"))
+    expect run_command("blank", input: example_cards + added)
+      == CommandResult { stdout: converted_cards + "\n" + converted_cards }
+  })
+}
+
+test "a carriage return doesn't add the next line to a card's cuts" with scenarios {
+  with_tool(() => {
+    expect run_command("blank", input: "card: A\ndirection: tip to handle\ncodes: 1 2\r3 4\n")
+      == CommandResult {
+        exit_code: 1,
+        stderr: "<stdin>:4: expected \"card: NAME\", since a card ends with its one line of cuts\n",
+      }
+  })
+}
+
 test "a message doesn't pass escape codes on to the terminal" with scenarios {
   with_tool(() => {
     expect run_command("blank", input: "card: A\ndirection: tip to handle\ncodes: \u{1b}[8m").stderr
