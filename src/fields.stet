@@ -40,6 +40,9 @@ pub fn read(text: Str) -> List<Field> {
     1 <= field.line <= lines.size and is_read_from(field, lines[field.line - 1])
   }
 
+  // A line never takes in the next one, so a comment can't hide a card, or a cut be added to a key.
+  claim every line in lines { spacing.is_one_line(line) }
+
   var fields = List<Field>()
   for at, line in text.lines() {
     if line.is_blank() or line.trim().starts_with("#") { continue }

@@ -9,3 +9,38 @@ test "spacing, a byte-order mark and CR LF make no difference" {
   expect read("\u{feff} Max \t Step :\t1   2 \r\n")
     == [Field { line: 1, label: "Max Step", value: "1 2" }]
 }
+
+table Ending          | text: Str {
+  line_feed           | "\n"
+  both                | "\r\n"
+  carriage_return     | "\r"
+  line_separator      | "\u{2028}"
+  paragraph_separator | "\u{2029}"
+}
+
+type Content = empty | comment | stray | labeled
+
+data Line { content: Content, ending: Ending }
+
+test "each line is read by itself, whatever mix of editors wrote the file" (lines: List<Line>) {
+  var text = "", expected = List<Field>()
+  for at, line in lines {
+    match line.content {
+      // Without the space, this line's LF would make a CR LF of the ending before it.
+      :empty => if text.ends_with("\r") and line.ending is :line_feed { text += " " }
+      :comment => text += "# codes: {at}"
+      :stray => {
+        text += "{at}"
+        expected.push(Field { line: at + 1, label: "", value: "{at}" })
+      }
+      :labeled => {
+        text += "codes: {at}"
+        expected.push(Field { line: at + 1, label: "codes", value: "{at}" })
+      }
+    }
+
+    text += line.ending.text
+  }
+
+  expect read(text) == expected
+}
