@@ -32,3 +32,4 @@
 - A name can't be empty, hold control characters, or be anything but UTF-8. Runs of spaces in it
   become one. Two cards may share a name.
 - `#` begins a comment only at the start of a line. Comments aren't copied to the output.
+- A line ends with LF, CR LF, CR, or Unicode's line or paragraph separator, and a file may mix them.

@@ -30,21 +30,45 @@ fn single_spaced(text: Str) -> Text {
   text.words().list().join(" ")
 }
 
+spec fn is_content(char: Int) -> Bool { char is not 0x0a | 0x0d | 0x2028 | 0x2029 }
+
+// Ends every line with LF, whichever editor wrote it. U+2028 and U+2029 are Unicode's line and
+// paragraph separators.
+fn normalized(text: Str) -> Text {
+  // A line never takes in the next one, so a comment can't hide a card, or a cut be added to a key.
+  claim every line in result.lines() { spacing.is_one_line(line) }
+
+  // What's on the lines is all kept, in order, and a file that needs no change gets none.
+  claim utf8_chars(result).filter(is_content) == utf8_chars(text).filter(is_content)
+  claim if not (text.has('\r') or text.contains("\u{2028}") or text.contains("\u{2029}")) {
+    result == text
+  }
+
+  var plain: Text = text
+  for ending in ["\r\n", "\u{2028}", "\u{2029}"] {
+    invariant utf8_chars(plain).filter(is_content) == utf8_chars(text).filter(is_content)
+
+    proof utf8_chars_replaced(plain, ending, "\n", is_content)
+    plain = plain.replace(ending, "\n")
+  }
+
+  // Each CR LF is now one LF, so any CR that's left ends a line of its own.
+  proof utf8_chars_replaced(plain, "\r", "\n", is_content)
+  plain.replace("\r", "\n")
+}
+
 // Leaves out blank lines and comments. A comment takes a whole line, so a name can be "Flat #4".
 pub fn read(text: Str) -> List<Field> {
   // Every other line becomes one field, in order, which has that line's number and its words.
-  spec lines = text.lines()
+  spec lines = normalized(text).lines()
   claim result.map(field => field.line - 1)
     == range_list(0, lines.size).filter(at => not is_skipped(lines[at]))
   claim every field in result {
     1 <= field.line <= lines.size and is_read_from(field, lines[field.line - 1])
   }
 
-  // A line never takes in the next one, so a comment can't hide a card, or a cut be added to a key.
-  claim every line in lines { spacing.is_one_line(line) }
-
   var fields = List<Field>()
-  for at, line in text.lines() {
+  for at, line in normalized(text).lines() {
     if line.is_blank() or line.trim().starts_with("#") { continue }
     (label, value) = if line.cut(':') is (before, some(after)) {
       (before, after)
