@@ -106,6 +106,14 @@ test "a carriage return doesn't add the next line to a card's cuts" with scenari
   })
 }
 
+test "files that each begin with a byte-order mark can be joined" with scenarios {
+  with_tool(() => {
+    saved = "\u{feff}" + each("", "# Cards\n") + example_cards
+    expect run_command("blank", input: saved + saved)
+      == CommandResult { stdout: converted_cards + "\n" + converted_cards }
+  })
+}
+
 test "a message doesn't pass escape codes on to the terminal" with scenarios {
   with_tool(() => {
     expect run_command("blank", input: "card: A\ndirection: tip to handle\ncodes: \u{1b}[8m").stderr
