@@ -20,11 +20,16 @@ table Ending          | text: Str {
 
 type Content = empty | comment | stray | labeled
 
-data Line { content: Content, ending: Ending }
+// Where files are joined, a line begins with a byte-order mark from its own file, and with another
+// from each empty file before it.
+type MarkCount = Int where 0 <= it <= 2
+
+data Line { marks: MarkCount, content: Content, ending: Ending }
 
 test "each line is read by itself, whatever mix of editors wrote the file" (lines: List<Line>) {
   var text = "", expected = List<Field>()
   for at, line in lines {
+    text += "\u{feff}".repeat(line.marks)
     match line.content {
       // Without the space, this line's LF would make a CR LF of the ending before it.
       :empty => if text.ends_with("\r") and line.ending is :line_feed { text += " " }
