@@ -33,3 +33,4 @@
   become one. Two cards may share a name.
 - `#` begins a comment only at the start of a line. Comments aren't copied to the output.
 - A line ends with LF, CR LF, CR, or Unicode's line or paragraph separator, and a file may mix them.
+- A byte-order mark is dropped wherever it is, so files can be joined.

@@ -30,17 +30,17 @@ fn single_spaced(text: Str) -> Text {
   text.words().list().join(" ")
 }
 
-spec fn is_content(char: Int) -> Bool { char is not 0x0a | 0x0d | 0x2028 | 0x2029 }
+spec fn is_content(char: Int) -> Bool { char is not 0x0a | 0x0d | 0x2028 | 0x2029 | 0xfeff }
 
 // Ends every line with LF, whichever editor wrote it. U+2028 and U+2029 are Unicode's line and
-// paragraph separators.
+// paragraph separators. Drops every byte-order mark, since joined files have one for each file.
 fn normalized(text: Str) -> Text {
   // A line never takes in the next one, so a comment can't hide a card, or a cut be added to a key.
   claim every line in result.lines() { spacing.is_one_line(line) }
 
   // What's on the lines is all kept, in order, and a file that needs no change gets none.
   claim utf8_chars(result).filter(is_content) == utf8_chars(text).filter(is_content)
-  claim if not (text.has('\r') or text.contains("\u{2028}") or text.contains("\u{2029}")) {
+  claim if every odd in ["\r", "\u{2028}", "\u{2029}", "\u{feff}"] { not text.contains(odd) } {
     result == text
   }
 
@@ -54,7 +54,11 @@ fn normalized(text: Str) -> Text {
 
   // Each CR LF is now one LF, so any CR that's left ends a line of its own.
   proof utf8_chars_replaced(plain, "\r", "\n", is_content)
-  plain.replace("\r", "\n")
+  plain = plain.replace("\r", "\n")
+
+  proof utf8_chars_replaced(plain, "\u{feff}", "", is_content)
+  proof replace_lacks(plain, "\u{feff}", "", '\r')
+  plain.replace("\u{feff}", "")
 }
 
 // Leaves out blank lines and comments. A comment takes a whole line, so a name can be "Flat #4".
