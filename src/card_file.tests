@@ -89,7 +89,7 @@ test "a cut that can't be read is never skipped" {
 }
 
 test "a name has to be there, and be safe to print" {
-  expect outcomes("card:") == ["1: the card has no name"]
+  expect outcomes("card:" + each("", " \u{a0}", "\u{200b} \u{3000}")) == ["1: the card has no name"]
   expect outcomes("card: A" + each("\u{1b}[8m", "\u{202e}", "\u{fffd}"))
     == ["1: the name has a control character, or isn't UTF-8"]
 }
