@@ -29,7 +29,7 @@
 - Only the first syntax mistake is reported for a table, and for each card. What a table leaves out
   is reported only once its lines are all right.
 - Any stray line after a card's cuts rejects that card, since it may be more of its cuts.
-- A name can't be empty, hold control characters, or be anything but UTF-8. Runs of spaces in it
+- A name can't be blank, hold control characters, or be anything but UTF-8. Runs of spaces in it
   become one. Two cards may share a name.
 - `#` begins a comment only at the start of a line. Comments aren't copied to the output.
 - A line ends with LF, CR LF, CR, or Unicode's line or paragraph separator, and a file may mix them.

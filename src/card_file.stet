@@ -33,7 +33,7 @@ spec fn begins_card(field: Field) -> Bool { field.label.equals_no_case_ascii("ca
 
 spec fn is_name_line(field: Field) -> Bool {
   begins_card(field)
-    and field.value.size > 0
+    and not field.value.is_blank()
     and every char in field.value.chars { not char.is_unsafe_to_print() and char != '\u{fffd}' }
 }
 
@@ -86,7 +86,7 @@ pub fn split(lines: [Field]) -> List<CardLines> {
 
 fn read_name(field: Field) -> Name {
   if not field.is_labeled("card") { fail field.mistake(`expected "card: NAME" to begin a card`) }
-  if field.value.is_empty() { fail field.mistake("the card has no name") }
+  if field.value.is_blank() { fail field.mistake("the card has no name") }
 
   // A name is printed as it is, and a control character could hide the direction on a terminal.
   // Bytes that aren't UTF-8 arrive here as U+FFFD.
