@@ -65,6 +65,8 @@ cuts from 1 at the end where the card starts.
 These hold for any text in the two files.
 
 **Reading**
+- The file given as TABLE is read in full as the table, and CARDS, or else standard input, as the
+  cards. A mistake in the table is shown.
 - Each line that isn't blank or a comment is read once, with its own number and its words in order.
   Each `card:` line begins a card, which has all the lines up to the next.
 - A table is accepted exactly when its lines are all right, none gives a value twice, and it has a
@@ -95,9 +97,7 @@ These hold for any text in the two files.
 - Reading a table's text and converting the cards' text can't crash, short of running out of memory.
 
 ## What's only tested
-- The command line: which file is opened as the table and which as the cards, the file name in a
-  complaint, and `--help`.
-- That a mistake in the table is shown. Its line and the exit code are proved.
+- That TABLE comes before CARDS on the command line, the file name in a complaint, and `--help`.
 - The rest of each message's wording, such as the entries that a doubtful measurement is near.
 - That the printed text can be read as cards again. The round trip above is proved of the cards,
   and not of their text.

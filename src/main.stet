@@ -4,6 +4,7 @@
 import cli
 import io
 import printf
+import system
 import ./blank_file
 import ./fields { Mistake }
 import ./report { Report }
@@ -32,6 +33,15 @@ fn read_text(path: Path?) -> Text {
   claim if succeeds {
     last io.Reader.read_all returned bytes and result == bytes.utf8_lossy()
   }
+
+  // It reads the file that it's asked for, however long, and fails only if that can't be done.
+  claim before io.reader_or_stdin(opened) { opened == path }
+  claim before io.Reader.read_all(reader, max_bytes) {
+    max_bytes == system.no_limit
+      and any io.reader_or_stdin(_) returned opened { identical(reader, opened) }
+  }
+
+  claim fails == (io.reader_or_stdin failed _ or io.Reader.read_all failed _)
 
   io.reader_or_stdin(path).read_all().utf8_lossy()
 }
@@ -74,8 +84,17 @@ fn deliver(outcome: Report, file_name: Str) -> u8 {
 }
 
 fn main() -> u8 {
+  // TABLE is read first, and then CARDS.
+  claim before read_text(path) {
+    last cli.read<Options> returned given
+      and path == if read_text.calls.size == 0 { given.blank.path() } else { given.cards?.path() }
+  }
+
+  // A mistake in the table is shown.
+  claim after blank_file.read(_) failed mistake { print_mistake(_, mistake) called }
+
   // What's delivered is the conversion of the cards that were read, by the table that was read.
-  claim before blank_file.read(text) { last read_text returned text }
+  claim before blank_file.read(text) { read_text.calls.size == 1 and last read_text returned text }
   claim before report.convert_cards(key_blank, text) {
     read_text.calls.size == 2
       and last read_text returned text
