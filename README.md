@@ -81,8 +81,8 @@ These hold for any text in the two files.
 - A measurement becomes a code only if it's within tolerance of that entry and of no other.
 - No converted card has neighboring codes that differ by more than the maximum step.
 - A card that has been read is refused only for an unknown code, a doubtful measurement or a step
-  that's too large. Each of those gets a complaint at the line of cuts, which names the cut, or both
-  cuts of the step, and the end that they're counted from.
+  that's too large. Each of those gets one complaint at the line of cuts, which names the cut, or
+  both cuts of the step, and the end that they're counted from.
 - Codes that are converted and then converted back may be doubtful, but are never a different key.
 
 **Printing**

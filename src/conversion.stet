@@ -39,6 +39,11 @@ spec fn position(fault: Fault) -> Int {
   }
 }
 
+// The faults go along the key, so none is listed twice.
+spec fn is_in_order(faults: [Fault]) -> Bool {
+  every at in 1..faults.size { position(faults[at - 1]) < position(faults[at]) }
+}
+
 // Returns none if there's no such cut, or the table doesn't settle its code.
 fn code_at(blank: Blank, cuts: Cuts, at: Size) -> Code? {
   claim every code: Code { (result == code) == has_code(blank, cuts, at, code) }
@@ -67,9 +72,11 @@ fn fault_at(blank: Blank, cuts: Cuts, at: Size) -> Fault? {
 
 fn faults_of(blank: Blank, cuts: Cuts) -> List<Fault> {
   claim every fault: Fault { result.has(fault) == has_fault(blank, cuts, fault) }
+  claim is_in_order(result)
 
   var faults = List<Fault>()
   for at in 0..cuts.count() {
+    invariant is_in_order(faults)
     invariant every fault: Fault {
       faults.has(fault) == (position(fault) < at and has_fault(blank, cuts, fault))
     }
@@ -109,9 +116,10 @@ pub fn convert(blank: Blank, card: Card) -> Outcome {
     }
   }
 
-  // A card is refused only for faults that it has, and then all of them are listed.
+  // A card is refused only for faults that it has, and then each of them is listed once.
   claim if result is :refused(faults) {
     faults.size > 0
+      and is_in_order(faults)
       and every fault: Fault { faults.has(fault) == has_fault(blank, card.cuts, fault) }
   }
 
