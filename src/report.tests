@@ -44,3 +44,15 @@ test "a file with no cards is a mistake" {
   expect convert_cards(sample_blank(), each("", "# Nothing yet\n\n"))
     == Report { output: "", mistakes: [Mistake { line: none, message: "there are no cards" }] }
 }
+
+// Text that has a meaning in a file of cards.
+const syntax: List<Text> = ["", "#", ":", " ", "\r", "\u{2028}", "\u{feff}", "card: ", "codes: 5"]
+
+test "whatever its name, a printed card converts back to the same card" (start: Text, end: Text) {
+  name = start + each(syntax) + end
+  there = convert_cards(sample_blank(), "card: {name}\ndirection: tip to handle\ncodes: 1 3 2\n")
+  back = convert_cards(sample_blank(), there.output)
+  expect back.output
+    == there.output.replace("\nmeasurements: 0.320 0.290 0.305\n", "\ncodes: 1 3 2\n")
+  expect there.output == "" or back.mistakes.is_empty()
+}
