@@ -5,6 +5,7 @@
 import ./card { Card, Cuts, Direction, Name }
 import ./fields { Field }
 import ./numbers
+import ./spacing
 
 // A card's lines, before they've been checked.
 pub type CardLines = List<Field> where it.size > 0
@@ -94,6 +95,9 @@ fn read_name(field: Field) -> Name {
     fail field.mistake("the name has a control character, or isn't UTF-8")
   }
 
+  // CR and LF are control characters, so the name stays on its line.
+  proof spacing.printable_text_lacks(field.value, '\r')
+  proof spacing.printable_text_lacks(field.value, '\n')
   field.value
 }
 

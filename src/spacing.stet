@@ -49,3 +49,16 @@ pub proof fn three_lines_split(first: [u8], second: [u8], third: [u8]) {
   // With the last two lines settled, the first splits off in the same way.
   first_line_splits_off(first, second + "\n" + third + "\n")
 }
+
+// A control byte is a whole character, so a text that has no such character has no such byte.
+pub proof fn printable_text_lacks(text: Str, control: u8) {
+  require control < 32
+  require every char in text.chars { not char.is_unsafe_to_print() }
+  claim not text.has(control)
+
+  if text.bytes.find(control) is some(at) {
+    utf8_chars_cut(text, at)
+    prove utf8_chars(text.bytes[at..])[0] == control
+    prove utf8_chars(text).has(control)
+  }
+}
