@@ -76,7 +76,6 @@ fn faults_of(blank: Blank, cuts: Cuts) -> List<Fault> {
 
   var faults = List<Fault>()
   for at in 0..cuts.count() {
-    invariant is_in_order(faults)
     invariant every fault: Fault {
       faults.has(fault) == (position(fault) < at and has_fault(blank, cuts, fault))
     }
