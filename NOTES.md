@@ -4,7 +4,18 @@
 - **Should a card with one doubtful cut still show its other codes?** The spec only says that the
   measurement is reported. The whole card is held back, so that nobody cuts a key from part of one.
 - **Is a table wrong if two of its entries overlap, or are even equal?** It's accepted, since the
-  spec expects a measurement to fit several entries. Such a measurement is doubtful.
+  spec expects a measurement to fit several entries. Such a measurement is doubtful. But nothing
+  warns of a slip in the table when codes are converted: with `code 3: 0.920` for 0.290, every 3
+  becomes 0.920. The alternative is to refuse a table whose measurements don't all rise, or all
+  fall, with the code.
+- **Should the table say how many cuts a key has?** The spec's table doesn't, so that isn't checked.
+  A card with a cut left out, or a file that's cut short after `codes: 3 5 2`, converts as a shorter
+  key with no warning. The alternative is a line such as `cuts: 5` in the table.
+- **Should a mistyped `card:` line hold back the card before it too?** It does, since a stray line
+  may be more of that card's cuts. The two cards get one complaint, at that line, which names
+  neither. The alternative is to print the earlier card, at the risk of printing part of a key.
+- **Should a no-break space count as a space?** Text that's pasted from e-mail often has them. It
+  doesn't, so such a card is refused, with a puzzling message such as `"1 2" isn't a code`.
 
 ## Rules that must always hold
 1. A card that doesn't say which way it was gauged is never converted.
@@ -24,7 +35,7 @@
 - A measurement has no sign, exponent or unit. One that needs more than 9 decimal places, or is
   above about 9.2 billion, is refused and never rounded.
 - A measurement is printed as the table spells it.
-- A card needs at least one cut. The table doesn't say how many a key has, so that isn't checked.
+- A card needs at least one cut.
 - A step next to a doubtful or unknown cut isn't judged, but the card's other steps are.
 - Only the first syntax mistake is reported for a table, and for each card. What a table leaves out
   is reported only once its lines are all right.
@@ -33,4 +44,5 @@
   become one. Two cards may share a name.
 - `#` begins a comment only at the start of a line. Comments aren't copied to the output.
 - A line ends with LF, CR LF, CR, or Unicode's line or paragraph separator, and a file may mix them.
+  No other control character ends a line or a comment.
 - A byte-order mark is dropped wherever it is, so files can be joined.

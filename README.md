@@ -68,6 +68,7 @@ These hold for any text in the two files.
 - The file given as TABLE is read in full as the table, and CARDS, or else standard input, as the
   cards. A mistake in the table is shown.
 - Each line that isn't blank or a comment is read once, with its own number and its words in order.
+  No line, and so no comment, runs on past a CR or an LF.
   Each `card:` line begins a card, which has all the lines up to the next.
 - A table is accepted exactly when its lines are all right, none gives a value twice, and it has a
   tolerance, a maximum step and an entry. It then has just the values that its lines give.
@@ -98,9 +99,13 @@ These hold for any text in the two files.
 
 ## What's only tested
 - That TABLE comes before CARDS on the command line, the file name in a complaint, and `--help`.
+- How a file is divided into lines and numbered, if it has a byte-order mark or line endings other
+  than LF.
 - The rest of each message's wording, such as the entries that a doubtful measurement is near.
 - That the printed text can be read as cards again. The round trip above is proved of the cards,
   and not of their text.
+
+Nothing checks that the table's figures are the maker's, or that a card has as many cuts as its key.
 
 The proofs trust Stet's library to read and write the bytes, and to read a decimal number. The tests
 compare the whole command with an independent model, on tables that skip codes and list them in any
