@@ -129,6 +129,51 @@ test "output that can't be written makes the exit code 3" with scenarios {
   })
 }
 
+// The example's table, in the two parts that a "cuts:" line goes between.
+const limit_lines = "tolerance: 0.002\nmax step: 4\n"
+const entry_lines = """
+  code 0: 0.335
+  code 1: 0.320
+  code 2: 0.305
+  code 3: 0.290
+  code 4: 0.275
+  code 5: 0.260
+  code 6: 0.245
+
+  """
+
+const five_cuts = limit_lines + "cuts: 5\n" + entry_lines
+const front_door = "card: Front door\ndirection: handle to tip\ncodes: 3 5 2 6 4\n"
+
+fn expect_run(table_text: Str, cards: Str, expected: CommandResult) {
+  with_tool(() => {
+    write_file("table.txt", table_text)
+    write_file("cards.txt", cards)
+    expect run_command("table.txt cards.txt") == expected
+  })
+}
+
+test "a card with fewer or more cuts than the table says is refused" with scenarios {
+  cards = front_door + """
+    card: Shed
+    direction: handle to tip
+    codes: 3 5 2
+    card: Gate
+    direction: tip to handle
+    measurements: 0.320 0.290 0.260 0.275 0.335 0.335
+    card: Workshop
+    direction: tip to handle
+    measurements: 0.321 0.289 .260 0.277 0.335
+
+    """
+  stderr = """
+    cards.txt:6: the card has 3 cuts, but the table says 5
+    cards.txt:9: the card has 6 cuts, but the table says 5
+
+    """
+  expect_run(five_cuts, cards, CommandResult { exit_code: 1, stdout: converted_cards, stderr })
+}
+
 fn expect_as_modeled(blank: model.Table, samples: [model.Sample]) {
   expected = model.expected_run(blank, samples)
   write_file("blank", blank.text())
