@@ -1,8 +1,15 @@
 // A blank's table, and what it says about one cut or two neighbors.
 import ./numbers { Code, Length, Measurement }
 
-pub data Blank { depths: Map<Code, Measurement>, tolerance: Length, max_step: Int }
-  where tolerance >= 0 and max_step >= 0
+pub type CutCount = Int where it >= 1
+
+// A table that has no cut count allows any number of cuts.
+pub data Blank {
+  depths: Map<Code, Measurement>,
+  tolerance: Length,
+  max_step: Int,
+  cut_count: CutCount?,
+} where tolerance >= 0 and max_step >= 0
 
 // The code is in the table, and the length is within tolerance of its entry.
 pub spec fn Blank.fits(self, code: Code, length: Length) -> Bool {

@@ -1,20 +1,22 @@
 // Reads a blank's table from its text.
-import ./blank { Blank }
+import ./blank { Blank, CutCount }
 import ./fields { Field, Mistake }
 import ./numbers { Code, Length, Measurement }
 
 // What a line of the table gives a value for.
-type Subject = tolerance | max_step | entry(Code)
+type Subject = tolerance | max_step | cut_count | entry(Code)
 
 spec fn subject_of(field: Field) -> Subject? {
   opaque
 
   claim (result == :tolerance) == field.label.equals_no_case_ascii("tolerance")
   claim (result == :max_step) == field.label.equals_no_case_ascii("max step")
+  claim (result == :cut_count) == field.label.equals_no_case_ascii("cuts")
 
   label = field.label.bytes
   if label.equals_no_case_ascii("tolerance") { return :tolerance }
   if label.equals_no_case_ascii("max step") { return :max_step }
+  if label.equals_no_case_ascii("cuts") { return :cut_count }
   if not (label.starts_with_no_case_ascii("code ") and numbers.is_code(label[5..])) { return none }
   :entry(try label[5..].parse_digits(10))
 }
@@ -25,12 +27,11 @@ spec fn is_right(lines: [Field], at: Int) -> Bool {
 
   subject = subject_of(lines[at]) else return false
   value = lines[at].value
-  (every earlier in 0..at { subject_of(lines[earlier]) != subject })
-    and if subject is :max_step {
-      value.parse_digits(10) is not none
-    } else {
-      numbers.is_measurement(value)
-    }
+  (every earlier in 0..at { subject_of(lines[earlier]) != subject }) and match subject {
+    :max_step => value.parse_digits(10) is not none
+    :cut_count => value.parse_digits(10) is some(count) and count >= 1
+    :tolerance | :entry(_) => numbers.is_measurement(value)
+  }
 }
 
 spec fn is_right_up_to(lines: [Field], end: Int) -> Bool {
@@ -55,6 +56,7 @@ spec fn agrees_with(blank: Blank, field: Field) -> Bool {
   match subject {
     :tolerance => Length.read(field.value) == blank.tolerance
     :max_step => field.value.parse_digits(10) == blank.max_step
+    :cut_count => blank.cut_count is some(count) and field.value.parse_digits(10) == count
     :entry(code) => blank.depths.get(code) is some(entry) and entry.written == field.value
   }
 }
@@ -65,17 +67,25 @@ fn read_subject(field: Field) -> Subject {
 
   if field.is_labeled("tolerance") { return :tolerance }
   if field.is_labeled("max step") { return :max_step }
+  if field.is_labeled("cuts") { return :cut_count }
   if field.label.cut(' ') is (first_word, some(word)) and first_word.equals_no_case_ascii("code") {
     return :entry(field.code(word))
   }
 
-  fail field.mistake(`expected "tolerance:", "max step:" or an entry such as "code 3: 0.290"`)
+  fail field.mistake(
+    `expected "tolerance:", "max step:", "cuts:" or an entry such as "code 3: 0.290"`
+  )
 }
 
 fn read_max_step(field: Field) -> Int {
   field.value.parse_digits(10) else fail field.mistake(
     "\"{field.value}\" isn't a maximum step: write a whole number such as 7"
   )
+}
+
+fn read_cut_count(field: Field) -> CutCount {
+  if field.value.parse_digits(10) is some(count) and count >= 1 { return count }
+  fail field.mistake("\"{field.value}\" isn't a number of cuts: write a whole number from 1")
 }
 
 fn refuse_repeat(field: Field, label: Str, earlier: [Field]) {
@@ -90,7 +100,7 @@ fn missing(what: Str) -> Mistake { Mistake { line: none, message: "the table has
 pub fn read(text: Str) -> Blank {
   claim never panics
 
-  // The blank has what each line gives, and no entry that isn't on a line.
+  // The blank has what each line gives, and no entry or cut count that isn't on a line.
   spec given = fields.read(text)
   claim if succeeds {
     every field in given { agrees_with(result, field) }
@@ -99,6 +109,8 @@ pub fn read(text: Str) -> Blank {
   claim if succeeds {
     every code, _ in result.depths { gives(given, :entry(code)) }
   }
+
+  claim if succeeds { (result.cut_count is not none) == gives(given, :cut_count) }
 
   // A table is accepted exactly when each line is right and nothing is left out.
   claim succeeds == (is_complete(given) and is_right_up_to(given, given.size))
@@ -113,15 +125,18 @@ pub fn read(text: Str) -> Blank {
 
   lines = fields.read(text)
   var depths = Map<Code, Measurement>(), tolerance: Length? = none, max_step: Int? = none
+  var cut_count: CutCount? = none
   for at, field in lines {
     invariant is_right_up_to(lines, at)
     invariant every code: Code { depths.has(code) == gives(lines[..at], :entry(code)) }
     invariant (tolerance is not none) == gives(lines[..at], :tolerance)
     invariant (max_step is not none) == gives(lines[..at], :max_step)
+    invariant (cut_count is not none) == gives(lines[..at], :cut_count)
     invariant every done in lines[..at] {
       match subject_of(done) {
         some(:tolerance) => Length.read(done.value) == tolerance
         some(:max_step) => done.value.parse_digits(10) == max_step
+        some(:cut_count) => cut_count is some(count) and done.value.parse_digits(10) == count
         some(:entry(code)) => depths.get(code) is some(entry) and entry.written == done.value
         none => false
       }
@@ -136,6 +151,10 @@ pub fn read(text: Str) -> Blank {
         refuse_repeat(field, "max step", lines[..at])
         max_step = read_max_step(field)
       }
+      :cut_count => {
+        refuse_repeat(field, "cuts", lines[..at])
+        cut_count = read_cut_count(field)
+      }
       :entry(code) => {
         if depths.has(code) { fail field.mistake("code {code} is already in the table") }
         depths[code] = field.measurement(field.value)
@@ -149,5 +168,6 @@ pub fn read(text: Str) -> Blank {
     depths,
     tolerance: tolerance else fail missing(`"tolerance:" line`),
     max_step: max_step else fail missing(`"max step:" line`),
+    cut_count,
   }
 }

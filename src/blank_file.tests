@@ -35,9 +35,26 @@ test "nothing in a table is given twice" {
     == (4, `"max step" was already given on line 2`)
 }
 
+test "a table may give the number of cuts once, on any line" {
+  var lines: List<Text> = ["tolerance: 0", "code 1: 1", "max step: 2"]
+  expect read(lines.join("\n")).cut_count is none
+
+  count = each(1, 5, 12)
+  lines.insert(each(0..4), "Cuts: {count}")
+  expect read(lines.join("\n")).cut_count == count
+  expect mistake_in(limits + "cuts: 5\ncode 1: 1\ncuts: {count}")
+    == (5, `"cuts" was already given on line 3`)
+}
+
+test "the number of cuts is a whole number from 1" {
+  word = each("", "0", "-1", "+5", "5.0", "5 6", "five", "9223372036854775808")
+  expect mistake_in(limits + "cuts: {word}\ncode 1: 1")
+    == (3, "\"{word}\" isn't a number of cuts: write a whole number from 1")
+}
+
 test "a line that can't be read is pointed to" {
   expect mistake_in(limits + each("code 1 0.3", "1: 0.3", "code: 0.3", "macs: 7"))
-    == (3, `expected "tolerance:", "max step:" or an entry such as "code 3: 0.290"`)
+    == (3, `expected "tolerance:", "max step:", "cuts:" or an entry such as "code 3: 0.290"`)
   expect mistake_in(limits + "code A: 0.3")
     == (3, `"A" isn't a code: write a whole number such as 3, with no leading zero`)
   expect mistake_in("code 1: 1\ntolerance: 0\nmax step: -1")
