@@ -106,6 +106,11 @@ pub fn convert(blank: Blank, card: Card) -> Outcome {
       and every at in 0..codes.size { has_code(blank, card.cuts, at, codes[at]) }
   }
 
+  // The key has as many cuts as the table says.
+  claim if result is :converted(output) and blank.cut_count is some(count) {
+    output.cuts.count() == count
+  }
+
   // The key can be cut: neither the codes that came in nor those that go out have a step too large.
   claim if result is :converted(output) {
     every cuts in [card.cuts, output.cuts] {

@@ -195,7 +195,14 @@ test "matches the model on every card of three cuts" with scenarios {
   codes = each([0, 1, 2, 3], [10, 2, 7, 9])
   depths = [8, 5, 1, 3]
   entries = List.filled_by(4, at => model.Entry { code: codes[at], depth: depths[at] })
-  blank = model.Table { first: entries[0], rest: entries[1..], tolerance: each(0, 1), max_step: 2 }
+  blank = model.Table {
+    first: entries[0],
+    rest: entries[1..],
+    tolerance: each(0, 1),
+    max_step: 2,
+    cut_count: each(none, 3),
+  }
+
   starts_at_tip = each(true, false)
   is_measured = each(true, false)
   samples = List.filled_by(1000, n => model.Sample {

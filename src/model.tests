@@ -4,17 +4,19 @@
 type Small = Int where 0 <= it <= 3
 type Depth = Int where 0 <= it <= 9
 type Code = Int where 0 <= it <= 12
+type CutCount = Int where 1 <= it <= 4
 
 pub data Entry { code: Code, depth: Depth }
 
-// The entries may come in any order, skip codes and share a depth. The lines for the tolerance and
-// the maximum step go in among them, after as many lines as `limits_at` says.
+// The entries may come in any order, skip codes and share a depth. The lines for the tolerance, the
+// maximum step and any cut count go in among them, after as many lines as `limits_at` says.
 pub data Table {
   first: Entry,
   rest: List<Entry>,
   tolerance: Small,
   max_step: Code,
-  limits_at: (Small, Small) = (0, 1),
+  cut_count: CutCount?,
+  limits_at: (Small, Small, Small) = (0, 1, 2),
 }
 
 pub data Sample { starts_at_tip: Bool?, is_measured: Bool, first: Depth, rest: List<Depth> }
@@ -37,6 +39,10 @@ pub fn Table.text(self) -> Text {
   var lines = @entries().map(entry => "code {entry.code}: {inches(entry.depth)}\n")
   lines.insert(min(@limits_at.0, lines.size), "tolerance: {inches(@tolerance)}\n")
   lines.insert(min(@limits_at.1, lines.size), "max step: {@max_step}\n")
+  if @cut_count is some(count) {
+    lines.insert(min(@limits_at.2, lines.size), "cuts: {count}\n")
+  }
+
   lines.join("")
 }
 
@@ -55,6 +61,11 @@ fn judge(blank: Table, is_measured: Bool, cuts: [Int], start: Str) -> (Text, Lis
   }))
 
   var line = if is_measured { "codes:" } else { "measurements:" }, complaints = List<Text>()
+  if blank.cut_count is some(count) and count != cuts.size {
+    has = if cuts.size == 1 { "1 cut" } else { "{cuts.size} cuts" }
+    complaints.push("the card has {has}, but the table says {count}")
+  }
+
   tolerance = if blank.tolerance == 0 { "0" } else { inches(blank.tolerance) }
   for at, entries in fitting {
     cut = "cut {at + 1} from the {start}"

@@ -47,6 +47,7 @@ pub proof fn printed_key_is_the_written_key(blank: Blank, lines: CardLines) {
       and printed[1].starts_with("direction: ")
       and lines[1].value.equals_no_case_ascii(printed[1]["direction: ".size..])
       and has_the_same_cuts(blank, lines[2], printed[2])
+      and (blank.cut_count is none or blank.cut_count == printed[2].word_list().size - 1)
   }
 
   if judge(blank, lines) is :printed(text) {
