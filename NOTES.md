@@ -8,9 +8,6 @@
   warns of a slip in the table when codes are converted: with `code 3: 0.920` for 0.290, every 3
   becomes 0.920. The alternative is to refuse a table whose measurements don't all rise, or all
   fall, with the code.
-- **Should the table say how many cuts a key has?** The spec's table doesn't, so that isn't checked.
-  A card with a cut left out, or a file that's cut short after `codes: 3 5 2`, converts as a shorter
-  key with no warning. The alternative is a line such as `cuts: 5` in the table.
 - **Should a mistyped `card:` line hold back the card before it too?** It does, since a stray line
   may be more of that card's cuts. The two cards get one complaint, at that line, which names
   neither. The alternative is to print the earlier card, at the risk of printing part of a key.
@@ -27,6 +24,7 @@
 5. I never get a card whose neighboring cuts differ by more than the maximum step, and I'm told both
    positions of every such pair.
 6. A card with nothing wrong is always converted, and each complaint points to the line at fault.
+7. If my table says how many cuts a key has, I never get a card with any other number.
 
 ## Other rules
 - A code is a whole number from 0, with no leading zero, so `00003` is refused and not read as one
@@ -36,6 +34,8 @@
   above about 9.2 billion, is refused and never rounded.
 - A measurement is printed as the table spells it.
 - A card needs at least one cut.
+- A wrong number of cuts is a card's first complaint, and its other faults follow. A card with a
+  syntax mistake, such as no cuts or one that can't be read, gets only the complaint about that.
 - A step next to a doubtful or unknown cut isn't judged, but the card's other steps are.
 - Only the first syntax mistake is reported for a table, and for each card. What a table leaves out
   is reported only once its lines are all right.

@@ -15,8 +15,13 @@ It gives the tolerance, the maximum step and each code's measurement, once each 
 
     tolerance: 0.002
     max step: 4
+    cuts: 5
     code 0: 0.335
     code 1: 0.320
+
+The `cuts:` line says how many cuts a key has, as a whole number from 1. A card with more or fewer
+is refused. The line may be left out, but then any number of cuts is allowed, so a card with a cut
+missing converts as a shorter key.
 
 Use any unit, as long as the table and the cards agree. A measurement exactly at the tolerance is
 within it, and a step exactly at the maximum is allowed.
@@ -105,7 +110,7 @@ These hold for any text in the two files.
 - That the printed text can be read as cards again. The round trip above is proved of the cards,
   and not of their text.
 
-Nothing checks that the table's figures are the maker's, or that a card has as many cuts as its key.
+Nothing checks that the table's figures are the maker's.
 
 The proofs trust Stet's library to read and write the bytes, and to read a decimal number. The tests
 compare the whole command with an independent model, on tables that skip codes and list them in any

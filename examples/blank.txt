@@ -1,6 +1,7 @@
 # A made-up blank, in inches. Take your own figures from its maker.
 tolerance: 0.002
 max step: 4
+cuts: 5
 
 code 0: 0.335
 code 1: 0.320

@@ -5,6 +5,7 @@ import ./numbers { Code, Measurement }
 
 // `at` counts the card's cuts from 0. A step is from the cut at `at` to the next one.
 pub type Fault =
+  | wrong_count(found: Int, wanted: Int)
   | unknown_code(at: Int, code: Code)
   | doubtful(at: Int, measured: Measurement)
   | too_steep(at: Int, from: Code, to: Code)
@@ -22,6 +23,8 @@ spec fn has_code(blank: Blank, cuts: Cuts, at: Int, code: Code) -> Bool {
 // The card really has this fault.
 spec fn has_fault(blank: Blank, cuts: Cuts, fault: Fault) -> Bool {
   match fault {
+    :wrong_count(found, wanted) =>
+      found == cuts.count() and blank.cut_count == wanted and found != wanted
     :unknown_code(at, code) =>
       cuts is :codes(codes) and codes.get(at) == code and not blank.depths.has(code)
     :doubtful(at, measured) => cuts is :measurements(measurements)
@@ -33,8 +36,10 @@ spec fn has_fault(blank: Blank, cuts: Cuts, fault: Fault) -> Bool {
   }
 }
 
+// A wrong count comes before the fault of any cut.
 spec fn position(fault: Fault) -> Int {
   match fault {
+    :wrong_count(_, _) => -1
     :unknown_code(at, _) | :doubtful(at, _) | :too_steep(at, _, _) => at
   }
 }
@@ -75,6 +80,10 @@ fn faults_of(blank: Blank, cuts: Cuts) -> List<Fault> {
   claim is_in_order(result)
 
   var faults = List<Fault>()
+  if blank.cut_count is some(wanted) and cuts.count() != wanted {
+    faults.push(:wrong_count(cuts.count(), wanted))
+  }
+
   for at in 0..cuts.count() {
     invariant every fault: Fault {
       faults.has(fault) == (position(fault) < at and has_fault(blank, cuts, fault))

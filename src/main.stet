@@ -16,6 +16,7 @@ const output_lost: u8 = 3
 // Converts key cards from depth codes to measurements, or from measurements to codes.
 //
 // A table has "tolerance: 0.002", "max step: 4" and a line such as "code 3: 0.290" for each code.
+// It may also say how many cuts a key has, as in "cuts: 5".
 //
 // A card has three lines:
 //   card: Front door

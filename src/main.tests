@@ -63,7 +63,7 @@ test "nothing is converted with a faulty table" with scenarios {
   with_tool(() => {
     write_file("blank", example_blank + "code 6: 0.230\n")
     expect run_command("blank cards")
-      == CommandResult { exit_code: 2, stderr: "blank:12: code 6 is already in the table\n" }
+      == CommandResult { exit_code: 2, stderr: "blank:13: code 6 is already in the table\n" }
   })
 }
 

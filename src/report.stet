@@ -28,10 +28,15 @@ fn why_doubtful(blank: Blank, measured: Measurement) -> Text {
 }
 
 // The message begins with the fault's cut, or both cuts of a step, and the end they're counted
-// from.
+// from. For a wrong count, it gives both numbers.
 spec fn names(message: [u8], fault: Fault, direction: Direction) -> Bool {
   end = if direction is :handle_to_tip { " from the handle" } else { " from the tip" }
   message.starts_with(match fault {
+    :wrong_count(found, wanted) => "the card has "
+      + signed_decimal(found)
+      + (if found == 1 { " cut" } else { " cuts" })
+      + ", but the table says "
+      + signed_decimal(wanted)
     :unknown_code(at, _) => "cut " + signed_decimal(at + 1) + end + " has code"
     :doubtful(at, _) => "cut " + signed_decimal(at + 1) + end + " is doubtful"
     :too_steep(at, _, _) =>
@@ -45,6 +50,8 @@ fn describe(fault: Fault, blank: Blank, direction: Direction) -> Text {
 
   counting = "from the {direction.start}"
   match fault {
+    :wrong_count(found, wanted) =>
+      "the card has {found} {if found == 1 { "cut" } else { "cuts" }}, but the table says {wanted}"
     :unknown_code(at, code) => "cut {at + 1} {counting} has code {code}, which isn't in the table"
     :doubtful(at, measured) =>
       "cut {at + 1} {counting} is doubtful: {why_doubtful(blank, measured)}"

@@ -1,11 +1,14 @@
+import ./blank { CutCount }
 import ./samples { sample_blank }
 
 fn complaints(
   cuts: Str,
   direction: Str = "handle to tip",
   tolerance: Length = 0.002,
+  cut_count: CutCount? = none,
 ) -> List<Text> {
-  report = convert_cards(sample_blank(tolerance), "card: A\ndirection: {direction}\n\n{cuts}\n")
+  report =
+    convert_cards(sample_blank(tolerance, cut_count), "card: A\ndirection: {direction}\n\n{cuts}\n")
   expect report.output == ""
   expect report.mistakes.all(mistake => mistake.line == 4)
   report.mistakes.map(mistake => mistake.message)
@@ -30,6 +33,25 @@ test "a doubtful cut says whether it fits no entry or several" {
 
 test "an unknown code is named" {
   expect complaints("codes: 1 9") == ["cut 2 from the handle has code 9, which isn't in the table"]
+}
+
+test "a wrong number of cuts comes first, and hides no other fault" {
+  expect complaints("codes: 9", cut_count: 5) == [
+    "the card has 1 cut, but the table says 5",
+    "cut 1 from the handle has code 9, which isn't in the table",
+  ]
+  expect complaints("measurements: 0.320 0.260", cut_count: 1) == [
+    "the card has 2 cuts, but the table says 1",
+    "cuts 1 and 2 from the handle have codes 1 and 5, a step of 4, but the maximum is 2",
+  ]
+  expect complaints("codes:" + " 1".repeat(1200), cut_count: 1000)
+    == ["the card has 1200 cuts, but the table says 1000"]
+}
+
+test "a line of cuts that can't be read isn't counted" {
+  expect complaints("codes:", cut_count: 5) == ["the card has no cuts"]
+  expect complaints("codes: 1,2", cut_count: 5)
+    == [`"1,2" isn't a code: write a whole number such as 3, with no leading zero`]
 }
 
 test "good cards are converted around a bad one" {
