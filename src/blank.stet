@@ -11,6 +11,20 @@ pub data Blank {
   cut_count: CutCount?,
 } where tolerance >= 0 and max_step >= 0
 
+// Taken in order of code, the measurements all rise or all fall.
+pub spec fn Blank.is_in_order(self) -> Bool {
+  (every low, first in @depths {
+    every high, second in @depths {
+      if low < high { first.length < second.length }
+    }
+  })
+    or every low, first in @depths {
+      every high, second in @depths {
+        if low < high { first.length > second.length }
+      }
+    }
+}
+
 // The code is in the table, and the length is within tolerance of its entry.
 pub spec fn Blank.fits(self, code: Code, length: Length) -> Bool {
   entry = @depths.get(code) else return false

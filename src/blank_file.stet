@@ -112,6 +112,8 @@ pub fn read(text: Str) -> Blank {
 
   claim if succeeds { (result.cut_count is not none) == gives(given, :cut_count) }
 
+  claim if succeeds { result.is_in_order() }
+
   // A table is accepted exactly when each line is right and nothing is left out.
   claim succeeds == (is_complete(given) and is_right_up_to(given, given.size))
 

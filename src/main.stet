@@ -94,6 +94,9 @@ fn main() -> u8 {
   // A mistake in the table is shown.
   claim after blank_file.read(_) failed mistake { print_mistake(_, mistake) called }
 
+  // Nothing is converted by a table whose measurements don't all rise, or all fall, with the code.
+  claim before report.convert_cards(key_blank, _) { key_blank.is_in_order() }
+
   // What's delivered is the conversion of the cards that were read, by the table that was read.
   claim before blank_file.read(text) { read_text.calls.size == 1 and last read_text returned text }
   claim before report.convert_cards(key_blank, text) {

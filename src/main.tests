@@ -234,7 +234,7 @@ fn expect_as_modeled(blank: model.Table, samples: [model.Sample]) {
   expected = model.expected_run(blank, samples)
   write_file("blank", blank.text())
   expect run_command("blank", input: expected.input) == CommandResult {
-    exit_code: if expected.stderr == "" { 0 } else { 1 },
+    exit_code: expected.exit_code,
     stdout: expected.stdout,
     stderr: expected.stderr,
   }
@@ -247,9 +247,9 @@ test "matches a plain model" (blank: model.Table, first: model.Sample, rest: Lis
 
 // Most generated cards have some fault, so this makes sure of the ones that convert.
 test "matches the model on every card of three cuts" with scenarios {
-  // The second table skips codes and is out of order, so a step isn't a distance between its lines.
-  codes = each([0, 1, 2, 3], [10, 2, 7, 9])
-  depths = [8, 5, 1, 3]
+  // The second table skips codes and lists them out of order, so a step isn't a distance between
+  // its lines. The first falls and the second rises.
+  (codes, depths) = each(([0, 1, 2, 3], [8, 5, 3, 1]), ([10, 2, 7, 9], [8, 1, 3, 5]))
   entries = List.filled_by(4, at => model.Entry { code: codes[at], depth: depths[at] })
   blank = model.Table {
     first: entries[0],
@@ -269,4 +269,18 @@ test "matches the model on every card of three cuts" with scenarios {
   })
 
   with_tool(() => expect_as_modeled(blank, samples))
+}
+
+test "matches the model on every order of four depths, with ties" with scenarios {
+  entries = [7, 0, 10, 2].map(code => model.Entry { code, depth: each(0..4) })
+  blank = model.Table {
+    first: entries[0],
+    rest: entries[1..],
+    tolerance: 0,
+    max_step: 12,
+    cut_count: none,
+  }
+
+  sample = model.Sample { starts_at_tip: true, is_measured: false, first: 0, rest: [1, 2, 3] }
+  with_tool(() => expect_as_modeled(blank, [sample]))
 }

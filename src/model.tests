@@ -8,11 +8,15 @@ type CutCount = Int where 1 <= it <= 4
 
 pub data Entry { code: Code, depth: Depth }
 
+// Few tables would be in order by chance, so the depths may be dealt out again by code.
+pub type Arrangement = as_drawn | rising | falling
+
 // The entries may come in any order, skip codes and share a depth. The lines for the tolerance, the
 // maximum step and any cut count go in among them, after as many lines as `limits_at` says.
 pub data Table {
   first: Entry,
   rest: List<Entry>,
+  arrangement: Arrangement = :as_drawn,
   tolerance: Small,
   max_step: Code,
   cut_count: CutCount?,
@@ -21,7 +25,7 @@ pub data Table {
 
 pub data Sample { starts_at_tip: Bool?, is_measured: Bool, first: Depth, rest: List<Depth> }
 
-pub data Run { input: Text, stdout: Text, stderr: Text }
+pub data Run { input: Text, exit_code: u8, stdout: Text, stderr: Text }
 
 fn inches(thousandths: Int) -> Text { "0.{thousandths.zero_pad(3)}" }
 
@@ -32,7 +36,11 @@ fn Table.entries(self) -> List<Entry> {
     if entries.all(earlier => earlier.code != entry.code) { entries.push(entry) }
   }
 
-  entries
+  if @arrangement is :as_drawn { return entries }
+  var depths = Set.of(entries.map(entry => entry.depth)).keys().sorted()
+  if @arrangement is :falling { depths.reverse() }
+  codes = entries.first_items(depths.size).map(entry => entry.code)
+  codes.map(code => Entry { code, depth: depths[codes.count(other => other < code)] })
 }
 
 pub fn Table.text(self) -> Text {
@@ -44,6 +52,25 @@ pub fn Table.text(self) -> Text {
   }
 
   lines.join("")
+}
+
+// The complaint about the lowest code that doesn't go the way that the two lowest do.
+fn Table.complaint(self) -> Text? {
+  entries = @entries().sorted_by(entry => entry.code)
+  named = entries.map(entry => "code {entry.code} ({inches(entry.depth)})")
+  for at in 1..entries.size {
+    way = (entries[at].depth - entries[at - 1].depth).sign()
+    if way != 0 and way == (entries[1].depth - entries[0].depth).sign() { continue }
+    line = @text()
+        .lines()
+        .find_where(each_line => each_line.starts_with("code {entries[at].code}:"))
+      else panic("each entry has a line")
+    earlier = if at == 1 { named[0] } else { "{named[at - 2]} and {named[at - 1]}" }
+    return "blank:{line + 1}: {named[at]} follows {earlier}, "
+      + "but the measurements must all rise, or all fall, with the code\n"
+  }
+
+  none
 }
 
 // The codes that a card can have: the table's own, and the lowest one that it lacks.
@@ -121,5 +148,9 @@ pub fn expected_run(blank: Table, samples: [Sample]) -> Run {
     for complaint in complaints { stderr += "{place}: {complaint}\n" }
   }
 
-  Run { input, stdout: printed.join("\n"), stderr }
+  if blank.complaint() is some(complaint) {
+    return Run { input, exit_code: 2, stdout: "", stderr: complaint }
+  }
+
+  Run { input, exit_code: if stderr == "" { 0 } else { 1 }, stdout: printed.join("\n"), stderr }
 }
