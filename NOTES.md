@@ -3,11 +3,6 @@
 ## Open questions
 - **Should a card with one doubtful cut still show its other codes?** The spec only says that the
   measurement is reported. The whole card is held back, so that nobody cuts a key from part of one.
-- **Is a table wrong if two of its entries overlap, or are even equal?** It's accepted, since the
-  spec expects a measurement to fit several entries. Such a measurement is doubtful. But nothing
-  warns of a slip in the table when codes are converted: with `code 3: 0.920` for 0.290, every 3
-  becomes 0.920. The alternative is to refuse a table whose measurements don't all rise, or all
-  fall, with the code.
 - **Should a mistyped `card:` line hold back the card before it too?** It does, since a stray line
   may be more of that card's cuts. The two cards get one complaint, at that line, which names
   neither. The alternative is to print the earlier card, at the risk of printing part of a key.
@@ -25,6 +20,7 @@
    positions of every such pair.
 6. A card with nothing wrong is always converted, and each complaint points to the line at fault.
 7. If my table says how many cuts a key has, I never get a card with any other number.
+8. Nothing is converted by a table whose measurements don't all rise, or all fall, with the code.
 
 ## Other rules
 - A code is a whole number from 0, with no leading zero, so `00003` is refused and not read as one
@@ -38,7 +34,9 @@
   syntax mistake, such as no cuts or one that can't be read, gets only the complaint about that.
 - A step next to a doubtful or unknown cut isn't judged, but the card's other steps are.
 - Only the first syntax mistake is reported for a table, and for each card. What a table leaves out
-  is reported only once its lines are all right.
+  is reported only once its lines are all right, and its order only once it has no other mistake.
+- A table of one entry is in order. Entries whose tolerances overlap are accepted, and a measurement
+  that fits several is doubtful.
 - Any stray line after a card's cuts rejects that card, since it may be more of its cuts.
 - A name can't be blank, hold control characters, or be anything but UTF-8. Runs of spaces in it
   become one. Two cards may share a name.

@@ -23,6 +23,11 @@ The `cuts:` line says how many cuts a key has, as a whole number from 1. A card 
 is refused. The line may be left out, but then any number of cuts is allowed, so a card with a cut
 missing converts as a shorter key.
 
+Taken in order of code, the measurements must all rise or all fall, and the two lowest codes settle
+which. Equal measurements break the order. A table that's out of order is refused at the lowest code
+that breaks it. The complaint gives the one or two codes before it too, since any could be the slip.
+A slip that keeps the order, such as 0.292 for 0.290, isn't caught.
+
 Use any unit, as long as the table and the cards agree. A measurement exactly at the tolerance is
 within it, and a step exactly at the maximum is allowed.
 

@@ -25,6 +25,57 @@ pub spec fn Blank.is_in_order(self) -> Bool {
     }
 }
 
+// The same, for just the codes up to `last`.
+spec fn Blank.is_in_order_up_to(self, last: Int) -> Bool {
+  (every low, first in @depths {
+    every high, second in @depths {
+      if low < high <= last { first.length < second.length }
+    }
+  })
+    or every low, first in @depths {
+      every high, second in @depths {
+        if low < high <= last { first.length > second.length }
+      }
+    }
+}
+
+// This is the lowest code that breaks the order.
+pub spec fn Blank.breaks_order_at(self, code: Code) -> Bool {
+  @depths.has(code) and @is_in_order_up_to(code - 1) and not @is_in_order_up_to(code)
+}
+
+// The lowest code that breaks the order, and the one or two before it. Any could be the slip.
+pub data Disorder { code: Code, earlier: List<Code> }
+
+// The two lowest codes settle whether the measurements rise or fall.
+pub fn Blank.disorder(self) -> Disorder? {
+  claim (result is none) == @is_in_order()
+  claim if result is some(found) {
+    @breaks_order_at(found.code) and every code in found.earlier { @depths.has(code) }
+  }
+
+  codes = @depths.keys().sorted()
+  lengths = codes.map(code => @depths[code].length)
+  for at in 1..codes.size {
+    keeps_order = if lengths[0] < lengths[1] {
+      lengths[at - 1] < lengths[at]
+    } else {
+      lengths[at - 1] > lengths[at]
+    }
+
+    if not keeps_order {
+      return Disorder { code: codes[at], earlier: codes[..at].last_items(2) }
+    }
+  }
+
+  none
+}
+
+// Names entries for a message, as in "code 2 (0.305) and code 3 (0.290)".
+pub fn Blank.entries_text(self, codes: [Code]) -> Text {
+  codes.map(code => "code {code} ({@depths[code].written})").join(" and ")
+}
+
 // The code is in the table, and the length is within tolerance of its entry.
 pub spec fn Blank.fits(self, code: Code, length: Length) -> Bool {
   entry = @depths.get(code) else return false

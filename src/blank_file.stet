@@ -96,36 +96,32 @@ fn refuse_repeat(field: Field, label: Str, earlier: [Field]) {
 
 fn missing(what: Str) -> Mistake { Mistake { line: none, message: "the table has no {what}" } }
 
-// Fails with the file's first mistake.
-pub fn read(text: Str) -> Blank {
+// Reads the table as it's written, in order or not. Fails with its first mistake.
+fn read_lines(lines: [Field]) -> Blank {
   claim never panics
 
   // The blank has what each line gives, and no entry or cut count that isn't on a line.
-  spec given = fields.read(text)
   claim if succeeds {
-    every field in given { agrees_with(result, field) }
+    every field in lines { agrees_with(result, field) }
   }
 
   claim if succeeds {
-    every code, _ in result.depths { gives(given, :entry(code)) }
+    every code, _ in result.depths { gives(lines, :entry(code)) }
   }
 
-  claim if succeeds { (result.cut_count is not none) == gives(given, :cut_count) }
+  claim if succeeds { (result.cut_count is not none) == gives(lines, :cut_count) }
 
-  claim if succeeds { result.is_in_order() }
-
-  // A table is accepted exactly when each line is right and nothing is left out.
-  claim succeeds == (is_complete(given) and is_right_up_to(given, given.size))
+  // A table is read exactly when each line is right and nothing is left out.
+  claim succeeds == (is_complete(lines) and is_right_up_to(lines, lines.size))
 
   // A complaint points to the first line that's wrong, or to none if they're all right.
-  claim if fails mistake { (mistake.line is none) == is_right_up_to(given, given.size) }
+  claim if fails mistake { (mistake.line is none) == is_right_up_to(lines, lines.size) }
   claim if fails mistake {
-    every at in 0..given.size {
-      if is_right_up_to(given, at) and not is_right(given, at) { mistake.line == given[at].line }
+    every at in 0..lines.size {
+      if is_right_up_to(lines, at) and not is_right(lines, at) { mistake.line == lines[at].line }
     }
   }
 
-  lines = fields.read(text)
   var depths = Map<Code, Measurement>(), tolerance: Length? = none, max_step: Int? = none
   var cut_count: CutCount? = none
   for at, field in lines {
@@ -172,4 +168,36 @@ pub fn read(text: Str) -> Blank {
     max_step: max_step else fail missing(`"max step:" line`),
     cut_count,
   }
+}
+
+// Fails with the file's first mistake. The order is only judged once there's no other.
+pub fn read(text: Str) -> Blank {
+  claim never panics
+  claim if succeeds { result.is_in_order() }
+
+  // A table that's read is accepted exactly when it's in order. Otherwise the complaint points to
+  // the line of the lowest code that breaks the order.
+  spec given = fields.read(text)
+  claim if read_lines(given) fails mistake { fails mistake }
+  claim if read_lines(given) returns as_written {
+    succeeds == as_written.is_in_order()
+      and (if succeeds { identical(result, as_written) })
+      and if fails mistake {
+        any field in given {
+          mistake.line == field.line
+            and subject_of(field) is some(:entry(code))
+            and as_written.breaks_order_at(code)
+        }
+      }
+  }
+
+  lines = fields.read(text)
+  written = read_lines(lines)
+  disorder = written.disorder() else return written
+  entry_line = lines.first_where(field => read_subject(field) == :entry(disorder.code))
+    else panic("each entry is on a line")
+  fail entry_line.mistake(
+    "{written.entries_text([disorder.code])} follows {written.entries_text(disorder.earlier)}, "
+      + "but the measurements must all rise, or all fall, with the code"
+  )
 }

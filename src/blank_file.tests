@@ -74,3 +74,20 @@ test "an entry and the tolerance are each one measurement" {
   expect mistake_in(limits + "code 1: {word}") == (3, message)
   expect mistake_in("code 1: 1\ntolerance: {word}\nmax step: 1") == (2, message)
 }
+
+test "a table's order is judged only once it has no other mistake" {
+  equal = "code 1: 0.3\ncode 2: .30\n"
+  expect mistake_in(equal + limits)
+    == (
+      2,
+      "code 2 (.30) follows code 1 (0.3), but the measurements must all rise, or all fall, with the code",
+    )
+  expect mistake_in(equal + limits + each("cuts: 0", "code 1: 1", "code 3: x")).0 == 5
+  expect mistake_in(equal + "max step: 2") == (none, `the table has no "tolerance:" line`)
+}
+
+test "the least difference keeps the order, between the least and the greatest codes" {
+  last = each("9223372036.854775807", "9223372036.854775805")
+  text = limits + "code 0: 9223372036.854775806\ncode 9223372036854775807: {last}"
+  expect read(text).depths.size == 2
+}

@@ -23,8 +23,7 @@ fn why_doubtful(blank: Blank, measured: Measurement) -> Text {
     return "{measured.written} isn't within {tolerance} of any table entry"
   }
 
-  entries = near.map(code => "code {code} ({blank.depths[code].written})")
-  "{measured.written} is within {tolerance} of {entries.join(" and ")}"
+  "{measured.written} is within {tolerance} of {blank.entries_text(near)}"
 }
 
 // The message begins with the fault's cut, or both cuts of a step, and the end they're counted
