@@ -230,6 +230,26 @@ test "a table may rise, skip codes and have tolerances that overlap" with scenar
   expect_run(rising, cards, CommandResult { exit_code: 1, stdout, stderr })
 }
 
+test "a card that's held back for a mistyped line after it is named" with scenarios {
+  cards = front_door + """
+
+    crad: Back door
+    direction: handle to tip
+    codes: 1 2 3 4 5
+
+    card: Shed
+    direction: handle to tip
+    codes: 0 4 4 0 1
+
+    """
+  expect_run(five_cuts, cards, CommandResult {
+    exit_code: 1,
+    stdout: "card: Shed\ndirection: handle to tip\nmeasurements: 0.335 0.275 0.275 0.335 0.320\n",
+    stderr: "cards.txt:5: expected \"card: NAME\", since a card ends with its one line of cuts, "
+      + "so \"Front door\" is held back\n",
+  })
+}
+
 fn expect_as_modeled(blank: model.Table, samples: [model.Sample]) {
   expected = model.expected_run(blank, samples)
   write_file("blank", blank.text())
