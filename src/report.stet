@@ -80,6 +80,14 @@ fn judge(blank: Blank, lines: CardLines) -> Verdict {
     }
   }
 
+  // No card goes missing unnoticed: each complaint is at one of its own three lines, or names it.
+  claim if result is :rejected(mistakes) {
+    every mistake in mistakes {
+      (any own in lines.first_items(3) { mistake.line == own.line })
+        or mistake.message.ends_with("\"" + lines[0].value + "\" is held back")
+    }
+  }
+
   read = card_file.read(lines) catch mistake { return :rejected([mistake]) }
   match conversion.convert(blank, read.card) {
     :converted(output) => :printed(output.text())
