@@ -3,9 +3,6 @@
 ## Open questions
 - **Should a card with one doubtful cut still show its other codes?** The spec only says that the
   measurement is reported. The whole card is held back, so that nobody cuts a key from part of one.
-- **Should a mistyped `card:` line hold back the card before it too?** It does, since a stray line
-  may be more of that card's cuts. The two cards get one complaint, at that line, which names
-  neither. The alternative is to print the earlier card, at the risk of printing part of a key.
 - **Should a no-break space count as a space?** Text that's pasted from e-mail often has them. It
   doesn't, so such a card is refused, with a puzzling message such as `"1 2" isn't a code`.
 
@@ -37,7 +34,8 @@
   is reported only once its lines are all right, and its order only once it has no other mistake.
 - A table of one entry is in order. Entries whose tolerances overlap are accepted, and a measurement
   that fits several is doubtful.
-- Any stray line after a card's cuts rejects that card, since it may be more of its cuts.
+- Any stray line after a card's cuts rejects that card, since it may be more of its cuts. The
+  complaint is at the stray line, and names the card that's held back.
 - A name can't be blank, hold control characters, or be anything but UTF-8. Runs of spaces in it
   become one. Two cards may share a name.
 - `#` begins a comment only at the start of a line. Comments aren't copied to the output.

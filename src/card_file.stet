@@ -15,6 +15,7 @@ pub data ReadCard { card: Card, cuts_line: Int }
 
 const expected_direction = `expected "direction: handle to tip" or "direction: tip to handle"`
 const expected_cuts = `expected "codes:" or "measurements:"`
+const expected_next_card = `expected "card: NAME", since a card ends with its one line of cuts`
 
 // The field is a direction line, and gives this direction.
 spec fn states(field: Field, direction: Direction) -> Bool {
@@ -148,7 +149,7 @@ pub fn read(lines: CardLines) -> ReadCard {
   cuts_field = lines.get(2) else fail direction_field.mistake("{expected_cuts} after this line")
   cuts = read_cuts(cuts_field)
   if lines.get(3) is some(extra) {
-    fail extra.mistake(`expected "card: NAME", since a card ends with its one line of cuts`)
+    fail extra.mistake("{expected_next_card}, so \"{name}\" is held back")
   }
 
   ReadCard { card: Card { name, direction, cuts }, cuts_line: cuts_field.line }

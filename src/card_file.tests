@@ -77,7 +77,10 @@ test "a card that ends early or runs on is rejected" {
   expect outcomes(card_start + each("codes:", "measurements: ")) == ["3: the card has no cuts"]
   expect outcomes(
     card_start + "codes: 1 2\n" + each("3 4", "codes: 3", "measurements: 1", "crad: B")
-  ) == [`4: expected "card: NAME", since a card ends with its one line of cuts`]
+  )
+    == [
+      `4: expected "card: NAME", since a card ends with its one line of cuts, so "A" is held back`,
+    ]
 }
 
 test "a cut that can't be read is never skipped" {

@@ -101,7 +101,8 @@ test "a carriage return doesn't add the next line to a card's cuts" with scenari
     expect run_command("blank", input: "card: A\ndirection: tip to handle\ncodes: 1 2\r3 4\n")
       == CommandResult {
         exit_code: 1,
-        stderr: "<stdin>:4: expected \"card: NAME\", since a card ends with its one line of cuts\n",
+        stderr: "<stdin>:4: expected \"card: NAME\", since a card ends with its one line of cuts, "
+          + "so \"A\" is held back\n",
       }
   })
 }
