@@ -146,6 +146,9 @@ const entry_lines = """
 const five_cuts = limit_lines + "cuts: 5\n" + entry_lines
 const front_door = "card: Front door\ndirection: handle to tip\ncodes: 3 5 2 6 4\n"
 
+const front_door_measured =
+  "card: Front door\ndirection: handle to tip\n" + "measurements: 0.290 0.260 0.305 0.245 0.275\n"
+
 fn expect_run(table_text: Str, cards: Str, expected: CommandResult) {
   with_tool(() => {
     write_file("table.txt", table_text)
@@ -249,6 +252,15 @@ test "a card that's held back for a mistyped line after it is named" with scenar
     stderr: "cards.txt:5: expected \"card: NAME\", since a card ends with its one line of cuts, "
       + "so \"Front door\" is held back\n",
   })
+}
+
+test "a no-break space counts as a space in both files" with scenarios {
+  expect_run(
+    five_cuts.replace("max step: ", "max\u{a0}step:\u{a0}").replace("code 3", "code\u{a0}3"),
+    "card:\u{a0}Front\u{a0} door\ndirection: handle\u{a0}to\u{a0}tip\n"
+      + "codes: 3\u{a0}5\u{a0}\u{a0}2 6 4\u{a0}\n",
+    CommandResult { stdout: front_door_measured },
+  )
 }
 
 fn expect_as_modeled(blank: model.Table, samples: [model.Sample]) {
