@@ -32,15 +32,22 @@ fn single_spaced(text: Str) -> Text {
 
 spec fn is_content(char: Int) -> Bool { char is not 0x0a | 0x0d | 0x2028 | 0x2029 | 0xfeff }
 
+spec fn as_shown(char: Int) -> Int {
+  if char == 0xa0 { 0x20 } else { char }
+}
+
 // Ends every line with LF, whichever editor wrote it. U+2028 and U+2029 are Unicode's line and
 // paragraph separators. Drops every byte-order mark, since joined files have one for each file.
 fn normalized(text: Str) -> Text {
   // A line never takes in the next one, so a comment can't hide a card, or a cut be added to a key.
   claim every line in result.lines() { spacing.is_one_line(line) }
 
-  // What's on the lines is all kept, in order, and a file that needs no change gets none.
-  claim utf8_chars(result).filter(is_content) == utf8_chars(text).filter(is_content)
-  claim if every odd in ["\r", "\u{2028}", "\u{2029}", "\u{feff}"] { not text.contains(odd) } {
+  // What's on the lines is all kept, in order, with a space for each no-break space. A file that
+  // needs no change gets none.
+  claim utf8_chars(result).filter(is_content) == utf8_chars(text).filter(is_content).map(as_shown)
+  claim if every odd in ["\r", "\u{2028}", "\u{2029}", "\u{feff}", "\u{a0}"] {
+    not text.contains(odd)
+  } {
     result == text
   }
 

@@ -49,3 +49,23 @@ test "each line is read by itself, whatever mix of editors wrote the file" (line
 
   expect read(text) == expected
 }
+
+table Piece | text: Str {
+  space     | " "
+  word      | "à1"  // This letter ends with the same byte as a no-break space.
+  colon     | ":"
+  hash      | "#"
+  line_feed | "\n"
+}
+
+test "any space may be a no-break space" (pieces: List<(Piece, Bool)>) {
+  typed = pieces.map(((piece, _)) => piece.text).join("")
+  pasted = pieces
+    .map(((piece, is_no_break)) => if piece is :space and is_no_break {
+      "\u{a0}"
+    } else {
+      piece.text
+    })
+    .join("")
+  expect read(pasted) == read(typed)
+}
