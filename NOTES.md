@@ -1,10 +1,7 @@
 # Notes
 
 ## Open questions
-- **Should a card with one doubtful cut still show its other codes?** The spec only says that the
-  measurement is reported. The whole card is held back, so that nobody cuts a key from part of one.
-- **Should a no-break space count as a space?** Text that's pasted from e-mail often has them. It
-  doesn't, so such a card is refused, with a puzzling message such as `"1 2" isn't a code`.
+None.
 
 ## Rules that must always hold
 1. A card that doesn't say which way it was gauged is never converted.
@@ -29,6 +26,7 @@
 - A card needs at least one cut.
 - A wrong number of cuts is a card's first complaint, and its other faults follow. A card with a
   syntax mistake, such as no cuts or one that can't be read, gets only the complaint about that.
+- A card with a doubtful cut is held back whole, so that nobody cuts a key from part of one.
 - A step next to a doubtful or unknown cut isn't judged, but the card's other steps are.
 - Only the first syntax mistake is reported for a table, and for each card. What a table leaves out
   is reported only once its lines are all right, and its order only once it has no other mistake.
@@ -42,3 +40,5 @@
 - A line ends with LF, CR LF, CR, or Unicode's line or paragraph separator, and a file may mix them.
   No other control character ends a line or a comment.
 - A byte-order mark is dropped wherever it is, so files can be joined.
+- A no-break space (U+00A0) counts as a space everywhere in both files, and is printed as one in a
+  name. Unicode's other spaces don't separate words.

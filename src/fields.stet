@@ -38,6 +38,7 @@ spec fn as_shown(char: Int) -> Int {
 
 // Ends every line with LF, whichever editor wrote it. U+2028 and U+2029 are Unicode's line and
 // paragraph separators. Drops every byte-order mark, since joined files have one for each file.
+// Makes a space of each no-break space, which text from e-mail often has.
 fn normalized(text: Str) -> Text {
   // A line never takes in the next one, so a comment can't hide a card, or a cut be added to a key.
   claim every line in result.lines() { spacing.is_one_line(line) }
@@ -62,6 +63,8 @@ fn normalized(text: Str) -> Text {
   // Each CR LF is now one LF, so any CR that's left ends a line of its own.
   proof utf8_chars_replaced(plain, "\r", "\n", is_content)
   plain = plain.replace("\r", "\n")
+
+  plain = plain.replace("\u{a0}", " ")
 
   proof utf8_chars_replaced(plain, "\u{feff}", "", is_content)
   proof replace_lacks(plain, "\u{feff}", "", '\r')
