@@ -124,7 +124,7 @@ test "a message doesn't pass escape codes on to the terminal" with scenarios {
 
 test "output that can't be written makes the exit code 3" with scenarios {
   with_tool(() => {
-    process = start_command("blank cards")
+    process = start_command(each("blank cards", "--help", "-h"))
     process.close_output()
     expect process.wait_for_exit(1m) == 3
   })

@@ -43,3 +43,11 @@ expect_text err 'no such file or folder'
 
 expect_exit 0 "$PROGRAM" --help
 expect_text out usage
+
+# The help is output too.
+expect_exit 3 sh -c '"$PROGRAM" --help 1< /dev/null'
+expect_text err 'the output is incomplete'
+if [ -w /dev/full ]; then
+  expect_exit 3 sh -c '"$PROGRAM" --help > /dev/full'
+  expect_text err 'the output is incomplete'
+fi
