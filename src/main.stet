@@ -115,6 +115,13 @@ fn main() -> u8 {
   claim if read_text failed _ or blank_file.read failed _ { result == 2 }
   claim deliver called or cli.read failed _ or read_text failed _ or blank_file.read failed _
 
+  // Any output that's lost makes the exit code 3. The command-line library would choose its own
+  // code, so it's never left to print.
+  claim if io.write_stdout failed _ { result == 3 }
+  claim never uses Stdout except [io.write_stdout, cli.read, cli.report]
+  claim before cli.read<Options>(prints_help: prints_help) { not prints_help }
+  claim before cli.report(stop) { stop.reason is not :help }
+
   // Nothing else goes to standard output, except for --help.
   claim never uses Stdout except [deliver, cli.read, cli.report]
 
