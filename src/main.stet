@@ -63,6 +63,19 @@ fn print_mistake(file_name: Str, mistake: Mistake) {
   io.print_error(printf.replace_control_chars("{place}: {mistake.message}"))
 }
 
+// Returns 0, or else says that the text was lost and returns the exit code for that.
+fn write_output(text: Str) -> u8 {
+  io.write_stdout(text) catch e {
+    return io.report(output_lost, "bitting: the output is incomplete: {e}")
+  }
+
+  0
+}
+
+fn print_help(lines: [LogLine]) -> u8 {
+  write_output(lines.map(line => line.unquoted() + "\n").join(""))
+}
+
 // Prints the cards and then the complaints, even if the cards were lost. Returns the exit code.
 fn deliver(outcome: Report, file_name: Str) -> u8 {
   claim result == output_lost or io.printed() == outcome.output
@@ -75,13 +88,9 @@ fn deliver(outcome: Report, file_name: Str) -> u8 {
     outcome.mistakes.get(print_mistake.calls.size) == mistake
   }
 
-  var exit_code: u8 = if outcome.mistakes.is_empty() { 0 } else { card_rejected }
-  io.write_stdout(outcome.output) catch e {
-    exit_code = io.report(output_lost, "bitting: the output is incomplete: {e}")
-  }
-
+  exit_code = write_output(outcome.output)
   for mistake in outcome.mistakes { print_mistake(file_name, mistake) }
-  exit_code
+  if exit_code == 0 and not outcome.mistakes.is_empty() { card_rejected } else { exit_code }
 }
 
 fn main() -> u8 {
@@ -123,9 +132,13 @@ fn main() -> u8 {
   claim before cli.report(stop) { stop.reason is not :help }
 
   // Nothing else goes to standard output, except for --help.
-  claim never uses Stdout except [deliver, cli.read, cli.report]
+  claim never uses Stdout except [deliver, print_help, cli.read, cli.report]
+  claim before print_help(_) { cli.read failed _ }
 
-  options = cli.read<Options>("bitting") catch e { return cli.report(e) }
+  options = cli.read<Options>("bitting", prints_help: false) catch e {
+    return if e.reason is :help { print_help(e.help) } else { cli.report(e) }
+  }
+
   table_text = read_text(options.blank.path()) catch e {
     return io.report(cannot_start, "bitting: {e}")
   }
