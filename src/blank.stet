@@ -1,6 +1,8 @@
 // A blank's table, and what it says about one cut or two neighbors.
 import ./numbers { Code, Length, Measurement }
 
+part proofs/order
+
 pub type CutCount = Int where it >= 1
 
 // A table that has no cut count allows any number of cuts.
@@ -11,33 +13,25 @@ pub data Blank {
   cut_count: CutCount?,
 } where tolerance >= 0 and max_step >= 0
 
-// Taken in order of code, the measurements all rise or all fall.
-pub spec fn Blank.is_in_order(self) -> Bool {
-  (every low, first in @depths {
-    every high, second in @depths {
-      if low < high { first.length < second.length }
-    }
-  })
-    or every low, first in @depths {
-      every high, second in @depths {
-        if low < high { first.length > second.length }
-      }
-    }
+spec fn follows(first: Length, second: Length, is_rising: Bool) -> Bool {
+  if is_rising { first < second } else { first > second }
 }
 
-// The same, for just the codes up to `last`.
-spec fn Blank.is_in_order_up_to(self, last: Int) -> Bool {
-  (every low, first in @depths {
+// Taken in order of code, the measurements of the codes up to `last` all go this one way.
+spec fn Blank.goes_one_way(self, last: Int, is_rising: Bool) -> Bool {
+  every low, first in @depths {
     every high, second in @depths {
-      if low < high <= last { first.length < second.length }
+      if low < high <= last { follows(first.length, second.length, is_rising) }
     }
-  })
-    or every low, first in @depths {
-      every high, second in @depths {
-        if low < high <= last { first.length > second.length }
-      }
-    }
+  }
 }
+
+spec fn Blank.is_in_order_up_to(self, last: Int) -> Bool {
+  @goes_one_way(last, true) or @goes_one_way(last, false)
+}
+
+// The measurements all rise, or all fall, with the code.
+pub spec fn Blank.is_in_order(self) -> Bool { @is_in_order_up_to(Int.max_value()) }
 
 // This is the lowest code that breaks the order.
 pub spec fn Blank.breaks_order_at(self, code: Code) -> Bool {
@@ -56,7 +50,10 @@ pub fn Blank.disorder(self) -> Disorder? {
 
   codes = @depths.keys().sorted()
   lengths = codes.map(code => @depths[code].length)
+  prove lists_entries(self, codes, lengths)
   for at in 1..codes.size {
+    invariant codes.is_empty() or is_run(lengths, at)
+
     keeps_order = if lengths[0] < lengths[1] {
       lengths[at - 1] < lengths[at]
     } else {
@@ -64,15 +61,21 @@ pub fn Blank.disorder(self) -> Disorder? {
     }
 
     if not keeps_order {
+      proof run_is_in_order(self, codes, lengths, at, codes[at] - 1)
+      proof turn_breaks_order(self, codes, lengths, at)
       return Disorder { code: codes[at], earlier: codes[..at].last_items(2) }
     }
   }
 
+  proof run_is_in_order(self, codes, lengths, codes.size, Int.max_value())
   none
 }
 
 // Names entries for a message, as in "code 2 (0.305) and code 3 (0.290)".
 pub fn Blank.entries_text(self, codes: [Code]) -> Text {
+  proved require every code in codes { @depths.has(code) }
+  claim never panics
+
   codes.map(code => "code {code} ({@depths[code].written})").join(" and ")
 }
 

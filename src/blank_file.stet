@@ -170,6 +170,21 @@ fn read_lines(lines: [Field]) -> Blank {
   }
 }
 
+fn entry_line(lines: [Field], code: Code) -> Field {
+  proved require gives(lines, :entry(code))
+  claim never panics
+  claim if succeeds { lines.has(result) and subject_of(result) == :entry(code) }
+  claim if fails {
+    any field in lines { subject_of(field) is none }
+  }
+
+  for field in lines {
+    if read_subject(field) == :entry(code) { return field }
+  }
+
+  panic("each entry is on a line")
+}
+
 // Fails with the file's first mistake. The order is only judged once there's no other.
 pub fn read(text: Str) -> Blank {
   claim never panics
@@ -194,9 +209,7 @@ pub fn read(text: Str) -> Blank {
   lines = fields.read(text)
   written = read_lines(lines)
   disorder = written.disorder() else return written
-  entry_line = lines.first_where(field => read_subject(field) == :entry(disorder.code))
-    else panic("each entry is on a line")
-  fail entry_line.mistake(
+  fail entry_line(lines, disorder.code).mistake(
     "{written.entries_text([disorder.code])} follows {written.entries_text(disorder.earlier)}, "
       + "but the measurements must all rise, or all fall, with the code"
   )

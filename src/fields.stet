@@ -2,6 +2,8 @@
 import ./numbers { Code, Measurement }
 import ./spacing
 
+part proofs/replacing
+
 // The label is empty if the line has no colon.
 pub data Field { line: Int, label: Text, value: Text }
 
@@ -55,6 +57,9 @@ fn normalized(text: Str) -> Text {
   var plain: Text = text
   for ending in ["\r\n", "\u{2028}", "\u{2029}"] {
     invariant utf8_chars(plain).filter(is_content) == utf8_chars(text).filter(is_content)
+    invariant if every odd in ["\r", "\u{2028}", "\u{2029}"] { not text.contains(odd) } {
+      plain == text
+    }
 
     proof utf8_chars_replaced(plain, ending, "\n", is_content)
     plain = plain.replace(ending, "\n")
@@ -64,6 +69,9 @@ fn normalized(text: Str) -> Text {
   proof utf8_chars_replaced(plain, "\r", "\n", is_content)
   plain = plain.replace("\r", "\n")
 
+  proof no_break_spaces_replaced(plain)
+  proof shown_content(utf8_chars(plain))
+  proof replace_lacks(plain, "\u{a0}", " ", '\r')
   plain = plain.replace("\u{a0}", " ")
 
   proof utf8_chars_replaced(plain, "\u{feff}", "", is_content)

@@ -1,0 +1,51 @@
+// What the replacements in `normalized` do to a text's characters.
+part of fields
+
+proof fn shown_content(chars: [Int]) {
+  claim chars.map(as_shown).filter(is_content) == chars.filter(is_content).map(as_shown)
+}
+
+proof fn unchanged_without_no_break_spaces(text: [u8]) {
+  require is_utf8(text), not text.contains("\u{a0}")
+  decreases text.size
+  claim utf8_chars(text).map(as_shown) == utf8_chars(text)
+
+  if text.size > 0 {
+    utf8_rest(text)
+    spec width = utf8_width(text[0])
+    prove not appears_at(text, "\u{a0}", 0)
+    prove utf8_point(text, 0) != 0xa0
+    prove every at in 0..=text.size {
+      if appears_at(text[width..], "\u{a0}", at) { appears_at(text, "\u{a0}", at + width) }
+    }
+
+    unchanged_without_no_break_spaces(text[width..])
+  }
+}
+
+proof fn no_break_spaces_replaced(text: [u8]) {
+  require is_utf8(text)
+  decreases text.size
+  claim utf8_chars(text.replace("\u{a0}", " ")) == utf8_chars(text).map(as_shown)
+
+  if text.find_bytes("\u{a0}") is some(at) {
+    spec before = text[..at]
+    spec rest = text[at + 2..]
+    utf8_match(text, "\u{a0}", at)
+    utf8_chars_cut(text, at)
+    utf8_chars_cut(text, at + 2)
+    prove text[at..] == "\u{a0}" + rest
+    utf8_chars_join("\u{a0}", rest)
+    prove every j in 0..=at {
+      if appears_at(before, "\u{a0}", j) { appears_at(text, "\u{a0}", j) }
+    }
+
+    unchanged_without_no_break_spaces(before)
+    no_break_spaces_replaced(rest)
+    prove text.replace("\u{a0}", " ") == before + (" " + rest.replace("\u{a0}", " "))
+    utf8_chars_join(before, " " + rest.replace("\u{a0}", " "))
+    utf8_chars_join(" ", rest.replace("\u{a0}", " "))
+  } else {
+    unchanged_without_no_break_spaces(text)
+  }
+}
