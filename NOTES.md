@@ -15,6 +15,7 @@ None.
 6. A card with nothing wrong is always converted, and each complaint points to the line at fault.
 7. If my table says how many cuts a key has, I never get a card with any other number.
 8. Nothing is converted by a table whose measurements don't all rise, or all fall, with the code.
+9. Each complaint about a line gives that line's number, with LF or CR LF endings.
 
 ## Other rules
 - A code is a whole number from 0, with no leading zero, so `00003` is refused and not read as one

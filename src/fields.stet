@@ -2,7 +2,7 @@
 import ./numbers { Code, Measurement }
 import ./spacing
 
-part proofs/replacing
+part proofs/replacing, proofs/line_numbers
 
 // The label is empty if the line has no colon.
 pub data Field { line: Int, label: Text, value: Text }
@@ -38,6 +38,19 @@ spec fn as_shown(char: Int) -> Int {
   if char == 0xa0 { 0x20 } else { char }
 }
 
+// Every line ends with LF or CR LF, in any mix, and not in one of the rarer ways.
+spec fn has_usual_endings(text: [u8]) -> Bool {
+  (every at, byte in text { byte != '\r' or text.get(at + 1) == '\n' })
+    and not text.contains("\u{2028}")
+    and not text.contains("\u{2029}")
+}
+
+// A line past the end is empty.
+spec fn line_at(lines: [[u8]], at: Int) -> [u8] { lines.get(at) else "" }
+
+// A line as an editor shows it.
+spec fn shown_line(line: [u8]) -> [u8] { line.replace("\u{a0}", " ").replace("\u{feff}", "") }
+
 // Ends every line with LF, whichever editor wrote it. U+2028 and U+2029 are Unicode's line and
 // paragraph separators. Drops every byte-order mark, since joined files have one for each file.
 // Makes a space of each no-break space, which text from e-mail often has.
@@ -54,11 +67,23 @@ fn normalized(text: Str) -> Text {
     result == text
   }
 
+  // Each line stays at its own number.
+  claim if has_usual_endings(text) {
+    every at: Size {
+      line_at(result.lines(), at) == shown_line(line_at(text.line_list(), at))
+    }
+  }
+
+  proof usual_endings_replaced(text)
   var plain: Text = text
-  for ending in ["\r\n", "\u{2028}", "\u{2029}"] {
+  for done, ending in ["\r\n", "\u{2028}", "\u{2029}"] {
     invariant utf8_chars(plain).filter(is_content) == utf8_chars(text).filter(is_content)
     invariant if every odd in ["\r", "\u{2028}", "\u{2029}"] { not text.contains(odd) } {
       plain == text
+    }
+
+    invariant if has_usual_endings(text) {
+      plain == if done == 0 { text } else { text.replace("\r\n", "\n") }
     }
 
     proof utf8_chars_replaced(plain, ending, "\n", is_content)
@@ -69,6 +94,7 @@ fn normalized(text: Str) -> Text {
   proof utf8_chars_replaced(plain, "\r", "\n", is_content)
   plain = plain.replace("\r", "\n")
 
+  proof shown_text_keeps_lines(plain)
   proof no_break_spaces_replaced(plain)
   proof shown_content(utf8_chars(plain))
   proof replace_lacks(plain, "\u{a0}", " ", '\r')
@@ -87,6 +113,13 @@ pub fn read(text: Str) -> List<Field> {
     == range_list(0, lines.size).filter(at => not is_skipped(lines[at]))
   claim every field in result {
     1 <= field.line <= lines.size and is_read_from(field, lines[field.line - 1])
+  }
+
+  // With LF or CR LF endings, that's the line's number in the file as it was written.
+  claim if has_usual_endings(text) {
+    every field in result {
+      text.line_list().get(field.line - 1) is some(line) and is_read_from(field, shown_line(line))
+    }
   }
 
   var fields = List<Field>()

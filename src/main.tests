@@ -263,6 +263,21 @@ test "a no-break space counts as a space in both files" with scenarios {
   )
 }
 
+test "a complaint has its line's number, with LF or CR LF endings" with scenarios {
+  ending = each("\n", "\r\n")
+  cards = "card: Shed\ndirection: handle to tip\ncodes: 1 6 4\n" + front_door
+  expect_run(
+    (limit_lines + entry_lines).replace("\n", ending),
+    cards.replace("\n", ending),
+    CommandResult {
+      exit_code: 1,
+      stdout: front_door_measured,
+      stderr: "cards.txt:3: cuts 1 and 2 from the handle have codes 1 and 6, a step of 5, "
+        + "but the maximum is 4\n",
+    },
+  )
+}
+
 fn expect_as_modeled(blank: model.Table, samples: [model.Sample]) {
   expected = model.expected_run(blank, samples)
   write_file("blank", blank.text())

@@ -34,7 +34,7 @@ pub proof fn joined_words_are_one_line(words: [[u8]]) {
   if words.size > 0 { joined_words_are_one_line(words[..words.size - 1]) }
 }
 
-proof fn first_line_splits_off(line: [u8], rest: [u8]) {
+pub proof fn first_line_splits_off(line: [u8], rest: [u8]) {
   require is_one_line(line)
   claim (line + "\n" + rest).line_list() == [line] + rest.line_list()
 }

@@ -1,0 +1,178 @@
+// Why the replacements in `normalized` leave each line at its own number.
+part of fields
+
+proof fn replace_adds_no_byte(text: [u8], part: [u8], replacement: [u8], byte: u8) {
+  require not text.has(byte), not replacement.has(byte)
+  decreases text.size
+  claim not text.replace(part, replacement).has(byte)
+
+  if text.find_bytes(part) is some(at) and part.size > 0 {
+    replace_adds_no_byte(text[at + part.size..], part, replacement, byte)
+  }
+}
+
+// A part that has no LF is found on one side of an LF or the other, and never across it.
+proof fn found_beside_line_feed(left: [u8], right: [u8], part: [u8]) {
+  require not part.has('\n'), part.size > 0
+  claim (left + "\n" + right).find_bytes(part)
+    == if left.find_bytes(part) is some(at) {
+      some(at)
+    } else if right.find_bytes(part) is some(at) {
+      some(left.size + 1 + at)
+    } else {
+      none
+    }
+
+  spec whole = left + "\n" + right
+  prove every at in 0..=left.size { appears_at(whole, part, at) == appears_at(left, part, at) } by {
+    prove if left.size < at + part.size { part[left.size - at] != whole[left.size] }
+  }
+
+  prove every at in 0..=right.size {
+    appears_at(whole, part, left.size + 1 + at) == appears_at(right, part, at)
+  }
+
+  prove every at in left.size + 1..=whole.size {
+    appears_at(whole, part, at) == appears_at(right, part, at - left.size - 1)
+  }
+}
+
+proof fn replaced_beside_line_feed(left: [u8], right: [u8], part: [u8], replacement: [u8]) {
+  require not part.has('\n'), part.size > 0
+  decreases left.size
+  claim (left + "\n" + right).replace(part, replacement)
+    == left.replace(part, replacement) + "\n" + right.replace(part, replacement)
+
+  found_beside_line_feed(left, right, part)
+  if left.find_bytes(part) is some(at) {
+    prove (left + "\n" + right)[at + part.size..] == left[at + part.size..] + "\n" + right
+    replaced_beside_line_feed(left[at + part.size..], right, part, replacement)
+  } else if right.find_bytes(part) is some(at) {
+    prove (left + "\n" + right)[left.size + 1 + at + part.size..] == right[at + part.size..]
+  }
+}
+
+// Replacing something that's within a line does just that to each line.
+proof fn replace_keeps_line(text: [u8], part: [u8], replacement: [u8], at: Int) {
+  require not text.has('\r'),
+    spacing.is_one_line(part),
+    spacing.is_one_line(replacement),
+    part.size > 0
+  decreases text.size
+  claim line_at(text.replace(part, replacement).line_list(), at)
+    == line_at(text.line_list(), at).replace(part, replacement)
+
+  spec end = text.find_or_end('\n')
+  spec first = text[..end]
+  replace_adds_no_byte(first, part, replacement, '\n')
+  replace_adds_no_byte(first, part, replacement, '\r')
+  if end < text.size {
+    spec rest = text[end + 1..]
+    prove text == first + "\n" + rest
+    replaced_beside_line_feed(first, rest, part, replacement)
+    spacing.first_line_splits_off(first, rest)
+    spacing.first_line_splits_off(first.replace(part, replacement), rest.replace(part, replacement))
+    replace_keeps_line(rest, part, replacement, at - 1)
+  } else {
+    prove first == text
+  }
+}
+
+// `lines` drops a byte-order mark at the start, but there's none left for it to drop.
+proof fn no_mark_is_left(text: [u8]) {
+  require is_utf8(text)
+  decreases text.size
+  claim not text.replace("\u{feff}", "").starts_with("\u{feff}")
+
+  if text.find_bytes("\u{feff}") is some(at) {
+    utf8_match(text, "\u{feff}", at)
+    utf8_chars_cut(text, at + 3)
+    no_mark_is_left(text[at + 3..])
+    utf8_rest(text)
+    prove at == 0 or not appears_at(text, "\u{feff}", 0)
+    prove if at > 0 and text[0] == 0xef { at >= 3 }
+  } else {
+    prove not appears_at(text, "\u{feff}", 0)
+  }
+}
+
+proof fn shown_text_keeps_lines(text: Str) {
+  require not text.has('\r')
+  claim not shown_line(text).starts_with("\u{feff}")
+  claim every at: Size {
+    line_at(shown_line(text).line_list(), at) == shown_line(line_at(text.line_list(), at))
+  }
+
+  spec spaced = text.bytes.replace("\u{a0}", " ")
+  utf8_replaced(text, "\u{a0}", " ")
+  no_mark_is_left(spaced)
+  replace_adds_no_byte(text, "\u{a0}", " ", '\r')
+  prove every at: Size {
+    line_at(shown_line(text).line_list(), at) == shown_line(line_at(text.line_list(), at))
+  } by {
+    replace_keeps_line(text, "\u{a0}", " ", at)
+    replace_keeps_line(spaced, "\u{feff}", "", at)
+  }
+}
+
+proof fn usual_endings_replaced(text: [u8]) {
+  decreases text.size
+  claim if has_usual_endings(text) {
+    plain = text.replace("\r\n", "\n")
+    plain.line_list() == text.line_list()
+      and not plain.has('\r')
+      and plain.find_bytes("\u{2028}") is none
+      and plain.find_bytes("\u{2029}") is none
+  }
+
+  if has_usual_endings(text) {
+    if text.find_bytes("\r\n") is some(at) {
+      spec before = text[..at]
+      spec rest = text[at + 2..]
+      spec plain_rest = rest.replace("\r\n", "\n")
+      prove every j in 0..at { text[j] != '\r' } by { prove not appears_at(text, "\r\n", j) }
+      part_lacks(text, 0, at, "\u{2028}")
+      part_lacks(text, 0, at, "\u{2029}")
+      part_lacks(text, at + 2, text.size, "\u{2028}")
+      part_lacks(text, at + 2, text.size, "\u{2029}")
+      prove has_usual_endings(rest)
+      usual_endings_replaced(rest)
+      found_beside_line_feed(before, plain_rest, "\u{2028}")
+      found_beside_line_feed(before, plain_rest, "\u{2029}")
+      prove text == before + "\r\n" + rest
+      either_ending_splits(before, rest, plain_rest)
+    } else {
+      prove every j in 0..text.size { text[j] != '\r' } by { prove not appears_at(text, "\r\n", j) }
+    }
+  }
+}
+
+proof fn part_lacks(text: [u8], start: Int, end: Int, part: [u8]) {
+  require 0 <= start <= end <= text.size, not text.contains(part)
+  claim not text[start..end].contains(part)
+
+  prove every at in 0..=end - start {
+    if appears_at(text[start..end], part, at) { appears_at(text, part, start + at) }
+  }
+}
+
+proof fn either_ending_splits(before: [u8], rest: [u8], plain_rest: [u8]) {
+  require not before.has('\r'), rest.line_list() == plain_rest.line_list()
+  decreases before.size
+  claim (before + "\r\n" + rest).line_list() == (before + "\n" + plain_rest).line_list()
+
+  spec end = before.find_or_end('\n')
+  if end < before.size {
+    spec first = before[..end]
+    spec others = before[end + 1..]
+    prove before + "\r\n" + rest == first + "\n" + (others + "\r\n" + rest)
+    prove before + "\n" + plain_rest == first + "\n" + (others + "\n" + plain_rest)
+    spacing.first_line_splits_off(first, others + "\r\n" + rest)
+    spacing.first_line_splits_off(first, others + "\n" + plain_rest)
+    either_ending_splits(others, rest, plain_rest)
+  } else {
+    spacing.first_line_splits_off(before, plain_rest)
+    prove (before + "\r\n" + rest).find_or_end('\n') == before.size + 1
+    prove (before + "\r\n" + rest).line_list() == [before] + rest.line_list()
+  }
+}
