@@ -52,6 +52,7 @@ pub fn Blank.disorder(self) -> Disorder? {
   lengths = codes.map(code => @depths[code].length)
   prove lists_entries(self, codes, lengths)
   for at in 1..codes.size {
+    // The entries so far all go one way.
     invariant codes.is_empty() or is_run(lengths, at)
 
     keeps_order = if lengths[0] < lengths[1] {

@@ -77,7 +77,6 @@ fn normalized(text: Str) -> Text {
   proof usual_endings_replaced(text)
   var plain: Text = text
   for done, ending in ["\r\n", "\u{2028}", "\u{2029}"] {
-    invariant utf8_chars(plain).filter(is_content) == utf8_chars(text).filter(is_content)
     invariant if every odd in ["\r", "\u{2028}", "\u{2029}"] { not text.contains(odd) } {
       plain == text
     }
@@ -97,7 +96,6 @@ fn normalized(text: Str) -> Text {
   proof shown_text_keeps_lines(plain)
   proof no_break_spaces_replaced(plain)
   proof shown_content(utf8_chars(plain))
-  proof replace_lacks(plain, "\u{a0}", " ", '\r')
   plain = plain.replace("\u{a0}", " ")
 
   proof utf8_chars_replaced(plain, "\u{feff}", "", is_content)

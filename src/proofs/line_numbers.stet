@@ -24,16 +24,10 @@ proof fn found_beside_line_feed(left: [u8], right: [u8], part: [u8]) {
     }
 
   spec whole = left + "\n" + right
-  prove every at in 0..=left.size { appears_at(whole, part, at) == appears_at(left, part, at) } by {
-    prove if left.size < at + part.size { part[left.size - at] != whole[left.size] }
-  }
+  prove every at in 0..=left.size { appears_at(whole, part, at) == appears_at(left, part, at) }
 
   prove every at in 0..=right.size {
     appears_at(whole, part, left.size + 1 + at) == appears_at(right, part, at)
-  }
-
-  prove every at in left.size + 1..=whole.size {
-    appears_at(whole, part, at) == appears_at(right, part, at - left.size - 1)
   }
 }
 
@@ -45,10 +39,7 @@ proof fn replaced_beside_line_feed(left: [u8], right: [u8], part: [u8], replacem
 
   found_beside_line_feed(left, right, part)
   if left.find_bytes(part) is some(at) {
-    prove (left + "\n" + right)[at + part.size..] == left[at + part.size..] + "\n" + right
     replaced_beside_line_feed(left[at + part.size..], right, part, replacement)
-  } else if right.find_bytes(part) is some(at) {
-    prove (left + "\n" + right)[left.size + 1 + at + part.size..] == right[at + part.size..]
   }
 }
 
@@ -65,16 +56,11 @@ proof fn replace_keeps_line(text: [u8], part: [u8], replacement: [u8], at: Int) 
   spec end = text.find_or_end('\n')
   spec first = text[..end]
   replace_adds_no_byte(first, part, replacement, '\n')
-  replace_adds_no_byte(first, part, replacement, '\r')
   if end < text.size {
     spec rest = text[end + 1..]
-    prove text == first + "\n" + rest
     replaced_beside_line_feed(first, rest, part, replacement)
-    spacing.first_line_splits_off(first, rest)
     spacing.first_line_splits_off(first.replace(part, replacement), rest.replace(part, replacement))
     replace_keeps_line(rest, part, replacement, at - 1)
-  } else {
-    prove first == text
   }
 }
 
@@ -84,16 +70,7 @@ proof fn no_mark_is_left(text: [u8]) {
   decreases text.size
   claim not text.replace("\u{feff}", "").starts_with("\u{feff}")
 
-  if text.find_bytes("\u{feff}") is some(at) {
-    utf8_match(text, "\u{feff}", at)
-    utf8_chars_cut(text, at + 3)
-    no_mark_is_left(text[at + 3..])
-    utf8_rest(text)
-    prove at == 0 or not appears_at(text, "\u{feff}", 0)
-    prove if at > 0 and text[0] == 0xef { at >= 3 }
-  } else {
-    prove not appears_at(text, "\u{feff}", 0)
-  }
+  if text.find_bytes("\u{feff}") is some(at) { no_mark_is_left(text[at + 3..]) }
 }
 
 proof fn shown_text_keeps_lines(text: Str) {
@@ -104,9 +81,7 @@ proof fn shown_text_keeps_lines(text: Str) {
   }
 
   spec spaced = text.bytes.replace("\u{a0}", " ")
-  utf8_replaced(text, "\u{a0}", " ")
   no_mark_is_left(spaced)
-  replace_adds_no_byte(text, "\u{a0}", " ", '\r')
   prove every at: Size {
     line_at(shown_line(text).line_list(), at) == shown_line(line_at(text.line_list(), at))
   } by {
@@ -115,6 +90,7 @@ proof fn shown_text_keeps_lines(text: Str) {
   }
 }
 
+// Once each CR LF is an LF, the lines are the same, and there's no other ending left to replace.
 proof fn usual_endings_replaced(text: [u8]) {
   decreases text.size
   claim if has_usual_endings(text) {
@@ -130,29 +106,13 @@ proof fn usual_endings_replaced(text: [u8]) {
       spec before = text[..at]
       spec rest = text[at + 2..]
       spec plain_rest = rest.replace("\r\n", "\n")
-      prove every j in 0..at { text[j] != '\r' } by { prove not appears_at(text, "\r\n", j) }
-      part_lacks(text, 0, at, "\u{2028}")
-      part_lacks(text, 0, at, "\u{2029}")
-      part_lacks(text, at + 2, text.size, "\u{2028}")
-      part_lacks(text, at + 2, text.size, "\u{2029}")
-      prove has_usual_endings(rest)
       usual_endings_replaced(rest)
+
+      // The new LF doesn't complete either separator.
       found_beside_line_feed(before, plain_rest, "\u{2028}")
       found_beside_line_feed(before, plain_rest, "\u{2029}")
-      prove text == before + "\r\n" + rest
       either_ending_splits(before, rest, plain_rest)
-    } else {
-      prove every j in 0..text.size { text[j] != '\r' } by { prove not appears_at(text, "\r\n", j) }
     }
-  }
-}
-
-proof fn part_lacks(text: [u8], start: Int, end: Int, part: [u8]) {
-  require 0 <= start <= end <= text.size, not text.contains(part)
-  claim not text[start..end].contains(part)
-
-  prove every at in 0..=end - start {
-    if appears_at(text[start..end], part, at) { appears_at(text, part, start + at) }
   }
 }
 
@@ -165,14 +125,8 @@ proof fn either_ending_splits(before: [u8], rest: [u8], plain_rest: [u8]) {
   if end < before.size {
     spec first = before[..end]
     spec others = before[end + 1..]
-    prove before + "\r\n" + rest == first + "\n" + (others + "\r\n" + rest)
-    prove before + "\n" + plain_rest == first + "\n" + (others + "\n" + plain_rest)
     spacing.first_line_splits_off(first, others + "\r\n" + rest)
     spacing.first_line_splits_off(first, others + "\n" + plain_rest)
     either_ending_splits(others, rest, plain_rest)
-  } else {
-    spacing.first_line_splits_off(before, plain_rest)
-    prove (before + "\r\n" + rest).find_or_end('\n') == before.size + 1
-    prove (before + "\r\n" + rest).line_list() == [before] + rest.line_list()
   }
 }

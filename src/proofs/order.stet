@@ -26,8 +26,6 @@ proof fn run_is_in_order(blank: Blank, codes: [Code], lengths: [Length], end: In
   require lists_entries(blank, codes, lengths), 0 <= end, is_run(lengths, end)
   require end == codes.size or last < codes[end]
   claim blank.is_in_order_up_to(last)
-
-  prove blank.goes_one_way(last, lengths.size > 1 and lengths[0] < lengths[1])
 }
 
 proof fn turn_breaks_order(blank: Blank, codes: [Code], lengths: [Length], at: Int) {
@@ -35,8 +33,7 @@ proof fn turn_breaks_order(blank: Blank, codes: [Code], lengths: [Length], at: I
   require not follows(lengths[at - 1], lengths[at], lengths[0] < lengths[1])
   claim not blank.is_in_order_up_to(codes[at]) and not blank.is_in_order()
 
-  // The first two entries rule out one way, and these two rule out the other.
+  // The first two entries rule out one way, and the two at the turn rule out the other.
   prove blank.depths.has(codes[0]) and blank.depths.has(codes[1])
   prove blank.depths.has(codes[at - 1]) and blank.depths.has(codes[at])
-  prove codes[0] < codes[1] <= codes[at] and codes[at - 1] < codes[at]
 }

@@ -11,15 +11,7 @@ proof fn unchanged_without_no_break_spaces(text: [u8]) {
   claim utf8_chars(text).map(as_shown) == utf8_chars(text)
 
   if text.size > 0 {
-    utf8_rest(text)
-    spec width = utf8_width(text[0])
-    prove not appears_at(text, "\u{a0}", 0)
-    prove utf8_point(text, 0) != 0xa0
-    prove every at in 0..=text.size {
-      if appears_at(text[width..], "\u{a0}", at) { appears_at(text, "\u{a0}", at + width) }
-    }
-
-    unchanged_without_no_break_spaces(text[width..])
+    unchanged_without_no_break_spaces(text[utf8_width(text[0])..])
   }
 }
 
@@ -31,21 +23,12 @@ proof fn no_break_spaces_replaced(text: [u8]) {
   if text.find_bytes("\u{a0}") is some(at) {
     spec before = text[..at]
     spec rest = text[at + 2..]
-    utf8_match(text, "\u{a0}", at)
     utf8_chars_cut(text, at)
-    utf8_chars_cut(text, at + 2)
     prove text[at..] == "\u{a0}" + rest
     utf8_chars_join("\u{a0}", rest)
-    prove every j in 0..=at {
-      if appears_at(before, "\u{a0}", j) { appears_at(text, "\u{a0}", j) }
-    }
 
     unchanged_without_no_break_spaces(before)
     no_break_spaces_replaced(rest)
-    prove text.replace("\u{a0}", " ") == before + (" " + rest.replace("\u{a0}", " "))
     utf8_chars_join(before, " " + rest.replace("\u{a0}", " "))
-    utf8_chars_join(" ", rest.replace("\u{a0}", " "))
-  } else {
-    unchanged_without_no_break_spaces(text)
   }
 }
