@@ -19,3 +19,26 @@ awk 'BEGIN {
 test "$(grep -c '^measurements: ' measured)" = 100001
 "$PROGRAM" blank measured > back
 cmp cards back
+
+# Of all those cards, only the long one has this many cuts.
+{ cat blank; echo 'cuts: 500000'; } > counted
+code=0
+"$PROGRAM" counted cards > measured 2> complaints || code=$?
+test "$code" = 1
+test "$(grep '^card: ' measured)" = 'card: Long'
+test "$(grep -c ': the card has 5 cuts, but the table says 500000$' complaints)" = 100000
+
+# A long table whose lines are shuffled, and then the same with a slip at its highest code.
+awk 'BEGIN {
+  print "tolerance: 0\nmax step: 9"
+  for (n = 0; n < 200000; n++) print "code " n * 7919 % 200000 ": " n * 7919 % 200000
+}' > long
+"$PROGRAM" long cards > measured
+sed 's/^codes:/measurements:/' cards | cmp - measured
+
+echo 'code 200000: 199999.0' >> long
+code=0
+"$PROGRAM" long cards > measured 2> complaints || code=$?
+test "$code" = 2
+test ! -s measured
+grep -qF 'long:200003: code 200000 (199999.0) follows code 199998 (199998) and code 199999' complaints
