@@ -54,6 +54,7 @@ With examples/blank.txt, those become:
     codes: 1 3 5 4 0
 
 In both files, blank lines and lines that begin with `#` are skipped, and capitals don't matter.
+A no-break space counts as a space.
 
 ## Mistakes
 A card with a mistake isn't printed, but the others are. Messages go to standard error, and count
@@ -78,40 +79,50 @@ These hold for any text in the two files.
 - The file given as TABLE is read in full as the table, and CARDS, or else standard input, as the
   cards. A mistake in the table is shown.
 - Each line that isn't blank or a comment is read once, with its own number and its words in order.
-  No line, and so no comment, runs on past a CR or an LF.
+  No line, and so no comment, runs on past a CR or an LF. A no-break space is read as a space.
   Each `card:` line begins a card, which has all the lines up to the next.
-- A table is accepted exactly when its lines are all right, none gives a value twice, and it has a
-  tolerance, a maximum step and an entry. It then has just the values that its lines give.
+- If a file's lines end with LF or CR LF, in any mix, a line's number is its number in the file,
+  even with byte-order marks and no-break spaces.
+- A table is accepted exactly when its lines are all right, none gives a value twice, it has a
+  tolerance, a maximum step and an entry, and its measurements all rise or all fall with the code.
+  It then has just the values that its lines give.
 - A card is read exactly when it has a name, a direction and a line of cuts, and nothing more. It
   gets the direction that it states, and its cuts are that line's words, all of them and in order.
 - Otherwise the complaint points to the first line that's wrong. For a card that ends early, that's
-  its last line, and for a table that leaves something out, there's no line.
+  its last line, and for a table that leaves something out, there's no line. For a table whose only
+  mistake is its order, it's the line of the lowest code that breaks the order.
 
 **Converting**
+- Nothing is converted by a table that's out of order.
+- If the table says how many cuts a key has, no card is printed with any other number.
 - A code becomes exactly its measurement in the table, as the table spells it.
 - A measurement becomes a code only if it's within tolerance of that entry and of no other.
 - No converted card has neighboring codes that differ by more than the maximum step.
-- A card that has been read is refused only for an unknown code, a doubtful measurement or a step
-  that's too large. Each of those gets one complaint at the line of cuts, which names the cut, or
-  both cuts of the step, and the end that they're counted from.
+- A card that has been read is refused only for a wrong number of cuts, an unknown code, a doubtful
+  measurement or a step that's too large. Each of those gets one complaint at the line of cuts. A
+  wrong number comes first, and its complaint gives both numbers. The others name the cut, or both
+  cuts of the step, and the end that they're counted from.
 - Codes that are converted and then converted back may be doubtful, but are never a different key.
 
 **Printing**
 - A printed card has three lines: the name that was written, the direction that was written, and one
   converted cut for each written cut, in the same order.
-- A rejected card adds nothing to the output, and gets at least one complaint. Every other card is
-  printed once, in the file's order.
+- A rejected card adds nothing to the output, and gets at least one complaint. Each is at one of
+  the card's first three lines, or else names the card. Every other card is printed once, in the
+  file's order.
 - Once both files are read and the table is accepted, the command prints those cards and nothing
   else on standard output, unless the write fails, and makes each complaint once, as `FILE:LINE`.
   It exits with 3 if the write failed, or else with 1 if there was a complaint, or else with 0. If
   a file can't be read or the table is wrong, it exits with 2.
+- If the help can't be written, it exits with 3 too.
 - Reading a table's text and converting the cards' text can't crash, short of running out of memory.
 
 ## What's only tested
-- That TABLE comes before CARDS on the command line, the file name in a complaint, and `--help`.
-- How a file is divided into lines and numbered, if it has a byte-order mark or line endings other
-  than LF.
-- The rest of each message's wording, such as the entries that a doubtful measurement is near.
+- That TABLE comes before CARDS on the command line, the file name in a complaint, and the help's text.
+- How a file is divided into lines and numbered, if it has a lone CR, or Unicode's line or paragraph
+  separator.
+- The rest of each message's wording, such as the entries that a doubtful measurement is near, those
+  that come before one that's out of order, and the notice that the output is incomplete.
 - That the printed text can be read as cards again. The round trip above is proved of the cards,
   and not of their text.
 
