@@ -118,7 +118,8 @@ These hold for any text in the two files.
 - Reading a table's text and converting the cards' text can't crash, short of running out of memory.
 
 ## What's only tested
-- That TABLE comes before CARDS on the command line, the file name in a complaint, and the help's text.
+- That TABLE comes before CARDS on the command line, the file name in a complaint, and the text
+  of `--help`.
 - How a file is divided into lines and numbered, if it has a lone CR, or Unicode's line or paragraph
   separator.
 - The rest of each message's wording, such as the entries that a doubtful measurement is near, those
