@@ -5,17 +5,22 @@ None.
 
 ## Rules that must always hold
 1. A card that doesn't say which way it was gauged is never converted.
-2. A key never comes out backward: the output states the card's direction, and has the same cuts in
-   the same order, with none lost or added.
+2. A key never comes out backward: the output states the card's direction, and has the same cuts,
+   with none lost or added. A card keeps their order. A sheet takes the spacing's, and says so.
 3. A code becomes exactly the measurement that my table gives for it.
 4. A measurement becomes a code only if it's within tolerance of exactly one table entry. Otherwise
    I'm told that it's doubtful.
 5. I never get a card whose neighboring cuts differ by more than the maximum step, and I'm told both
    positions of every such pair.
 6. A card with nothing wrong is always converted, and each complaint points to the line at fault.
-7. If my table says how many cuts a key has, I never get a card with any other number.
+7. If my table says how many cuts a key has, by `cuts:` or by its spacing, I never get a card or a
+   sheet with any other number.
 8. Nothing is converted by a table whose measurements don't all rise, or all fall, with the code.
 9. Each complaint about a line gives that line's number, with LF or CR LF endings.
+10. On a sheet, each cut is at its true place on the blade: a key gets the same depth at each
+    distance, whichever end it was gauged from.
+11. If my table has a spacing, a card gets a sheet exactly when it would be converted without
+    `--sheet`, and with the same codes and depths.
 
 ## Other rules
 - A code is a whole number from 0, with no leading zero, so `00003` is refused and not read as one
@@ -30,7 +35,9 @@ None.
 - A card with a doubtful cut is held back whole, so that nobody cuts a key from part of one.
 - A step next to a doubtful or unknown cut isn't judged, but the card's other steps are.
 - Only the first syntax mistake is reported for a table, and for each card. What a table leaves out
-  is reported only once its lines are all right, and its order only once it has no other mistake.
+  is reported only once its lines are all right. A spacing that disagrees with `cuts:` comes next,
+  and then the table's order. `--sheet` asks for a spacing only of a table with no mistake.
+- Distances are compared by value, so `0.387` can't be followed by `.3870`. The first may be 0.
 - A table of one entry is in order. Entries whose tolerances overlap are accepted, and a measurement
   that fits several is doubtful.
 - Any stray line after a card's cuts rejects that card, since it may be more of its cuts. The
