@@ -1,6 +1,6 @@
 // A bitting card, and how it's written.
 import ./numbers { Code, Measurement }
-import ./spacing
+import ./whitespace
 
 pub table Direction | words: Str      | start: Str {
   handle_to_tip     | "handle to tip" | "handle"
@@ -52,12 +52,12 @@ pub spec fn Card.is_printed_as(self, text: [u8]) -> Bool {
 fn cuts_line(cuts: Cuts) -> Text {
   claim result == cuts.label() + ": " + cuts.words().join(" ")
   claim result.bytes.word_list() == [cuts.label() + ":"] + cuts.words()
-  claim spacing.is_one_line(result)
+  claim whitespace.is_one_line(result)
 
   // A cut is spelled with digits and a point, so each one stays a single word.
-  proof spacing.joined_words_split(cuts.words())
-  proof spacing.joined_words_are_one_line(cuts.words())
-  proof spacing.words_around_a_space(cuts.label() + ":", cuts.words().join(" "))
+  proof whitespace.joined_words_split(cuts.words())
+  proof whitespace.joined_words_are_one_line(cuts.words())
+  proof whitespace.words_around_a_space(cuts.label() + ":", cuts.words().join(" "))
   prove cuts.label() + ": " + cuts.words().join(" ")
     == cuts.label() + ":" + " " + cuts.words().join(" ")
   match cuts {
@@ -70,7 +70,7 @@ fn cuts_line(cuts: Cuts) -> Text {
 pub fn Card.text(self) -> Text {
   claim @is_printed_as(result)
 
-  proof spacing.three_lines_split(
+  proof whitespace.three_lines_split(
     "card: " + @name,
     "direction: " + @direction.words,
     cuts_line(@cuts),

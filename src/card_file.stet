@@ -5,7 +5,7 @@
 import ./card { Card, Cuts, Direction, Name }
 import ./fields { Field }
 import ./numbers
-import ./spacing
+import ./whitespace
 
 // A card's lines, before they've been checked.
 pub type CardLines = List<Field> where it.size > 0
@@ -97,8 +97,8 @@ fn read_name(field: Field) -> Name {
   }
 
   // CR and LF are control characters, so the name stays on its line.
-  proof spacing.printable_text_lacks(field.value, '\r')
-  proof spacing.printable_text_lacks(field.value, '\n')
+  proof whitespace.printable_text_lacks(field.value, '\r')
+  proof whitespace.printable_text_lacks(field.value, '\n')
   field.value
 }
 

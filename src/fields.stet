@@ -1,6 +1,6 @@
 // The syntax that tables and cards share: lines of the form `label: value`.
 import ./numbers { Code, Measurement }
-import ./spacing
+import ./whitespace
 
 part proofs/replacing, proofs/line_numbers
 
@@ -27,7 +27,7 @@ fn single_spaced(text: Str) -> Text {
   claim is_respaced(result, text)
 
   // No word is empty or has a space in it, so joining them keeps them apart.
-  proof spacing.joined_words_split(text.words().remaining())
+  proof whitespace.joined_words_split(text.words().remaining())
 
   text.words().list().join(" ")
 }
@@ -56,7 +56,7 @@ spec fn shown_line(line: [u8]) -> [u8] { line.replace("\u{a0}", " ").replace("\u
 // Makes a space of each no-break space, which text from e-mail often has.
 fn normalized(text: Str) -> Text {
   // A line never takes in the next one, so a comment can't hide a card, or a cut be added to a key.
-  claim every line in result.lines() { spacing.is_one_line(line) }
+  claim every line in result.lines() { whitespace.is_one_line(line) }
 
   // What's on the lines is all kept, in order, with a space for each no-break space. A file that
   // needs no change gets none.

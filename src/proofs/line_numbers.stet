@@ -46,8 +46,8 @@ proof fn replaced_beside_line_feed(left: [u8], right: [u8], part: [u8], replacem
 // Replacing something that's within a line does just that to each line.
 proof fn replace_keeps_line(text: [u8], part: [u8], replacement: [u8], at: Int) {
   require not text.has('\r'),
-    spacing.is_one_line(part),
-    spacing.is_one_line(replacement),
+    whitespace.is_one_line(part),
+    whitespace.is_one_line(replacement),
     part.size > 0
   decreases text.size
   claim line_at(text.replace(part, replacement).line_list(), at)
@@ -59,7 +59,10 @@ proof fn replace_keeps_line(text: [u8], part: [u8], replacement: [u8], at: Int) 
   if end < text.size {
     spec rest = text[end + 1..]
     replaced_beside_line_feed(first, rest, part, replacement)
-    spacing.first_line_splits_off(first.replace(part, replacement), rest.replace(part, replacement))
+    whitespace.first_line_splits_off(
+      first.replace(part, replacement),
+      rest.replace(part, replacement),
+    )
     replace_keeps_line(rest, part, replacement, at - 1)
   }
 }
@@ -125,8 +128,8 @@ proof fn either_ending_splits(before: [u8], rest: [u8], plain_rest: [u8]) {
   if end < before.size {
     spec first = before[..end]
     spec others = before[end + 1..]
-    spacing.first_line_splits_off(first, others + "\r\n" + rest)
-    spacing.first_line_splits_off(first, others + "\n" + plain_rest)
+    whitespace.first_line_splits_off(first, others + "\r\n" + rest)
+    whitespace.first_line_splits_off(first, others + "\n" + plain_rest)
     either_ending_splits(others, rest, plain_rest)
   }
 }
