@@ -1,17 +1,26 @@
 // A blank's table, and what it says about one cut or two neighbors.
+import ./card { Direction }
 import ./numbers { Code, Length, Measurement }
 
 part proofs/order
 
 pub type CutCount = Int where it >= 1
 
-// A table that has no cut count allows any number of cuts.
+// Where the cuts go: their distances from the end at which `direction` starts, nearest first.
+pub data Spacing { direction: Direction, distances: List<Measurement> }
+  where every at in 1..distances.size { distances[at - 1].length < distances[at].length }
+
+// A table that has no cut count allows any number of cuts. One that has a spacing has a count too.
 pub data Blank {
   depths: Map<Code, Measurement>,
   tolerance: Length,
   max_step: Int,
   cut_count: CutCount?,
-} where tolerance >= 0 and max_step >= 0
+  spacing: Spacing?,
+}
+  where tolerance >= 0
+    and max_step >= 0
+    and if spacing is some(given) { cut_count == given.distances.size } else { true }
 
 spec fn follows(first: Length, second: Length, is_rising: Bool) -> Bool {
   if is_rising { first < second } else { first > second }

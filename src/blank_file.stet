@@ -1,10 +1,17 @@
 // Reads a blank's table from its text.
-import ./blank { Blank, CutCount }
+import ./blank { Blank, CutCount, Spacing }
+import ./card { Direction }
 import ./fields { Field, Mistake }
 import ./numbers { Code, Length, Measurement }
 
 // What a line of the table gives a value for.
-type Subject = tolerance | max_step | cut_count | entry(Code)
+type Subject = tolerance | max_step | cut_count | spacing | entry(Code)
+
+// The way that a spacing line's distances run. It's none for any other line.
+spec fn direction_of(field: Field) -> Direction? {
+  if field.label.equals_no_case_ascii("spacing from handle") { return :handle_to_tip }
+  if field.label.equals_no_case_ascii("spacing from tip") { :tip_to_handle } else { none }
+}
 
 spec fn subject_of(field: Field) -> Subject? {
   opaque
@@ -12,13 +19,35 @@ spec fn subject_of(field: Field) -> Subject? {
   claim (result == :tolerance) == field.label.equals_no_case_ascii("tolerance")
   claim (result == :max_step) == field.label.equals_no_case_ascii("max step")
   claim (result == :cut_count) == field.label.equals_no_case_ascii("cuts")
+  claim (result == :spacing) == (direction_of(field) is not none)
 
   label = field.label.bytes
   if label.equals_no_case_ascii("tolerance") { return :tolerance }
   if label.equals_no_case_ascii("max step") { return :max_step }
   if label.equals_no_case_ascii("cuts") { return :cut_count }
+  if direction_of(field) is not none { return :spacing }
   if not (label.starts_with_no_case_ascii("code ") and numbers.is_code(label[5..])) { return none }
   :entry(try label[5..].parse_digits(10))
+}
+
+// There's at least one word, each is a measurement, and each is greater than the one before.
+spec fn are_distances(value: Str) -> Bool {
+  words = value.words().list()
+  words.size > 0
+    and (every word in words { numbers.is_measurement(word) })
+    and every at in 1..words.size {
+      Length.read(words[at - 1]) is some(nearer)
+        and Length.read(words[at]) is some(farther)
+        and nearer < farther
+    }
+}
+
+// The spacing starts at the end that the line names, and has the line's words in order.
+spec fn is_spacing_on(spacing: Spacing, field: Field) -> Bool {
+  words = field.value.words().list()
+  direction_of(field) == spacing.direction
+    and spacing.distances.size == words.size
+    and every at, word in words { spacing.distances[at].written == word }
 }
 
 // The line gives a value of the right kind, for something that no earlier line gave.
@@ -30,6 +59,7 @@ spec fn is_right(lines: [Field], at: Int) -> Bool {
   (every earlier in 0..at { subject_of(lines[earlier]) != subject }) and match subject {
     :max_step => value.parse_digits(10) is not none
     :cut_count => value.parse_digits(10) is some(count) and count >= 1
+    :spacing => are_distances(value)
     :tolerance | :entry(_) => numbers.is_measurement(value)
   }
 }
@@ -50,6 +80,14 @@ spec fn is_complete(lines: [Field]) -> Bool {
     and any field in lines { subject_of(field) is some(:entry(_)) }
 }
 
+// The line is a spacing, and a "cuts:" line gives some other number than that of its distances.
+spec fn contradicts_cuts(lines: [Field], field: Field) -> Bool {
+  subject_of(field) == :spacing and any other in lines {
+    subject_of(other) == :cut_count
+      and other.value.parse_digits(10) != field.value.words().list().size
+  }
+}
+
 // The blank has the value that this line gives.
 spec fn agrees_with(blank: Blank, field: Field) -> Bool {
   subject = subject_of(field) else return false
@@ -57,6 +95,7 @@ spec fn agrees_with(blank: Blank, field: Field) -> Bool {
     :tolerance => Length.read(field.value) == blank.tolerance
     :max_step => field.value.parse_digits(10) == blank.max_step
     :cut_count => blank.cut_count is some(count) and field.value.parse_digits(10) == count
+    :spacing => blank.spacing is some(spacing) and is_spacing_on(spacing, field)
     :entry(code) => blank.depths.get(code) is some(entry) and entry.written == field.value
   }
 }
@@ -68,12 +107,24 @@ fn read_subject(field: Field) -> Subject {
   if field.is_labeled("tolerance") { return :tolerance }
   if field.is_labeled("max step") { return :max_step }
   if field.is_labeled("cuts") { return :cut_count }
+  if field.is_labeled("spacing from handle") or field.is_labeled("spacing from tip") {
+    return :spacing
+  }
+
+  if field.is_labeled("spacing") {
+    fail field.mistake(
+      `expected "spacing from handle:" or "spacing from tip:", `
+        + "since a guess could produce a backward key"
+    )
+  }
+
   if field.label.cut(' ') is (first_word, some(word)) and first_word.equals_no_case_ascii("code") {
     return :entry(field.code(word))
   }
 
   fail field.mistake(
-    `expected "tolerance:", "max step:", "cuts:" or an entry such as "code 3: 0.290"`
+    `expected "tolerance:", "max step:", "cuts:", "spacing from handle:", "spacing from tip:" `
+      + `or an entry such as "code 3: 0.290"`
   )
 }
 
@@ -88,6 +139,27 @@ fn read_cut_count(field: Field) -> CutCount {
   fail field.mistake("\"{field.value}\" isn't a number of cuts: write a whole number from 1")
 }
 
+fn read_spacing(field: Field) -> Spacing {
+  proved require subject_of(field) == :spacing
+  claim succeeds == are_distances(field.value)
+  claim if succeeds { is_spacing_on(result, field) and result.distances.size > 0 }
+  claim if fails mistake { mistake.line == field.line }
+
+  distances = field.value.words().list().map(word => field.measurement(word))
+  if distances.is_empty() { fail field.mistake("the spacing has no distances") }
+  for at in 1..distances.size {
+    if distances[at].length <= distances[at - 1].length {
+      fail field.mistake(
+        "{distances[at].written} follows {distances[at - 1].written}, "
+          + "but each distance must be greater than the one before"
+      )
+    }
+  }
+
+  is_from_tip = field.is_labeled("spacing from tip")
+  Spacing { direction: if is_from_tip { :tip_to_handle } else { :handle_to_tip }, distances }
+}
+
 fn refuse_repeat(field: Field, label: Str, earlier: [Field]) {
   if earlier.first_where(other => other.is_labeled(label)) is some(first) {
     fail field.mistake("\"{label}\" was already given on line {first.line}")
@@ -100,7 +172,7 @@ fn missing(what: Str) -> Mistake { Mistake { line: none, message: "the table has
 fn read_lines(lines: [Field]) -> Blank {
   claim never panics
 
-  // The blank has what each line gives, and no entry or cut count that isn't on a line.
+  // The blank has what each line gives, and no entry, cut count or spacing that isn't on a line.
   claim if succeeds {
     every field in lines { agrees_with(result, field) }
   }
@@ -109,13 +181,30 @@ fn read_lines(lines: [Field]) -> Blank {
     every code, _ in result.depths { gives(lines, :entry(code)) }
   }
 
-  claim if succeeds { (result.cut_count is not none) == gives(lines, :cut_count) }
+  claim if succeeds {
+    (result.spacing is not none) == gives(lines, :spacing)
+      and (result.cut_count is not none) == (gives(lines, :cut_count) or gives(lines, :spacing))
+  }
 
-  // A table is read exactly when each line is right and nothing is left out.
-  claim succeeds == (is_complete(lines) and is_right_up_to(lines, lines.size))
+  // A table is read exactly when each line is right, nothing is left out, and the counts agree.
+  spec is_all_right = is_right_up_to(lines, lines.size)
+  claim succeeds
+    == (is_all_right
+      and is_complete(lines)
+      and every field in lines { not contradicts_cuts(lines, field) })
 
-  // A complaint points to the first line that's wrong, or to none if they're all right.
-  claim if fails mistake { (mistake.line is none) == is_right_up_to(lines, lines.size) }
+  // A complaint points to the first line that's wrong. If they're all right, it points to none for
+  // something that's left out, or else to the spacing.
+  claim if fails mistake {
+    (mistake.line is none) == (is_all_right and not is_complete(lines))
+  }
+
+  claim if fails mistake and is_all_right and is_complete(lines) {
+    any field in lines {
+      mistake.line == field.line and contradicts_cuts(lines, field)
+    }
+  }
+
   claim if fails mistake {
     every at in 0..lines.size {
       if is_right_up_to(lines, at) and not is_right(lines, at) { mistake.line == lines[at].line }
@@ -123,18 +212,20 @@ fn read_lines(lines: [Field]) -> Blank {
   }
 
   var depths = Map<Code, Measurement>(), tolerance: Length? = none, max_step: Int? = none
-  var cut_count: CutCount? = none
+  var cut_count: CutCount? = none, spacing: Spacing? = none
   for at, field in lines {
     invariant is_right_up_to(lines, at)
     invariant every code: Code { depths.has(code) == gives(lines[..at], :entry(code)) }
     invariant (tolerance is not none) == gives(lines[..at], :tolerance)
     invariant (max_step is not none) == gives(lines[..at], :max_step)
     invariant (cut_count is not none) == gives(lines[..at], :cut_count)
+    invariant (spacing is not none) == gives(lines[..at], :spacing)
     invariant every done in lines[..at] {
       match subject_of(done) {
         some(:tolerance) => Length.read(done.value) == tolerance
         some(:max_step) => done.value.parse_digits(10) == max_step
         some(:cut_count) => cut_count is some(count) and done.value.parse_digits(10) == count
+        some(:spacing) => spacing is some(given) and is_spacing_on(given, done)
         some(:entry(code)) => depths.get(code) is some(entry) and entry.written == done.value
         none => false
       }
@@ -153,6 +244,14 @@ fn read_lines(lines: [Field]) -> Blank {
         refuse_repeat(field, "cuts", lines[..at])
         cut_count = read_cut_count(field)
       }
+      :spacing => {
+        if spacing is not none {
+          first = line_giving(lines[..at], :spacing)
+          fail field.mistake("the spacing was already given on line {first.line}")
+        }
+
+        spacing = read_spacing(field)
+      }
       :entry(code) => {
         if depths.has(code) { fail field.mistake("code {code} is already in the table") }
         depths[code] = field.measurement(field.value)
@@ -162,27 +261,36 @@ fn read_lines(lines: [Field]) -> Blank {
 
   if depths.is_empty() { fail missing(`entries, such as "code 3: 0.290"`) }
   prove gives(lines, :entry(depths.keys()[0]))
-  Blank {
-    depths,
-    tolerance: tolerance else fail missing(`"tolerance:" line`),
-    max_step: max_step else fail missing(`"max step:" line`),
-    cut_count,
+  given_tolerance = tolerance else fail missing(`"tolerance:" line`)
+  given_max_step = max_step else fail missing(`"max step:" line`)
+  if spacing is some(given) {
+    size = given.distances.size
+    if cut_count is some(count) and count != size {
+      fail line_giving(lines, :spacing).mistake(
+        "the spacing has {size} {if size == 1 { "distance" } else { "distances" }}, "
+          + "but \"cuts:\" says {count}"
+      )
+    }
+
+    cut_count = size
   }
+
+  Blank { depths, tolerance: given_tolerance, max_step: given_max_step, cut_count, spacing }
 }
 
-fn entry_line(lines: [Field], code: Code) -> Field {
-  proved require gives(lines, :entry(code))
+fn line_giving(lines: [Field], subject: Subject) -> Field {
+  proved require gives(lines, subject)
   claim never panics
-  claim if succeeds { lines.has(result) and subject_of(result) == :entry(code) }
+  claim if succeeds { lines.has(result) and subject_of(result) == subject }
   claim if fails {
     any field in lines { subject_of(field) is none }
   }
 
   for field in lines {
-    if read_subject(field) == :entry(code) { return field }
+    if read_subject(field) == subject { return field }
   }
 
-  panic("each entry is on a line")
+  panic("a line gives the subject")
 }
 
 // Fails with the file's first mistake. The order is only judged once there's no other.
@@ -209,7 +317,7 @@ pub fn read(text: Str) -> Blank {
   lines = fields.read(text)
   written = read_lines(lines)
   disorder = written.disorder() else return written
-  fail entry_line(lines, disorder.code).mistake(
+  fail line_giving(lines, :entry(disorder.code)).mistake(
     "{written.entries_text([disorder.code])} follows {written.entries_text(disorder.earlier)}, "
       + "but the measurements must all rise, or all fall, with the code"
   )

@@ -1,4 +1,4 @@
-import ./samples { sample_blank }
+import ./samples { measured, sample_blank }
 
 const limits = "tolerance: 0.002\nmax step: 2\n"
 
@@ -53,8 +53,11 @@ test "the number of cuts is a whole number from 1" {
 }
 
 test "a line that can't be read is pointed to" {
-  expect mistake_in(limits + each("code 1 0.3", "1: 0.3", "code: 0.3", "macs: 7"))
-    == (3, `expected "tolerance:", "max step:", "cuts:" or an entry such as "code 3: 0.290"`)
+  expected = `expected "tolerance:", "max step:", "cuts:", "spacing from handle:", `
+    + `"spacing from tip:" or an entry such as "code 3: 0.290"`
+  expect mistake_in(
+    limits + each("code 1 0.3", "1: 0.3", "code: 0.3", "macs: 7", "spacing from shoulder: 1")
+  ) == (3, expected)
   expect mistake_in(limits + "code A: 0.3")
     == (3, `"A" isn't a code: write a whole number such as 3, with no leading zero`)
   expect mistake_in("code 1: 1\ntolerance: 0\nmax step: -1")
@@ -90,4 +93,55 @@ test "the least difference keeps the order, between the least and the greatest c
   last = each("9223372036.854775807", "9223372036.854775805")
   text = limits + "code 0: 9223372036.854775806\ncode 9223372036854775807: {last}"
   expect read(text).depths.size == 2
+}
+
+test "a spacing may be on any line, and gives the number of cuts" {
+  direction = each(Direction.all)
+  var lines: List<Text> = ["tolerance: 0", "code 1: 1", "max step: 2", each("", "cuts: 3")]
+  expect read(lines.join("\n")).spacing is none
+
+  lines.insert(each(0..5), "Spacing  From {direction.start.upper_ascii()}: 0 9.5  10.00")
+  blank = read(lines.join("\n"))
+  expect blank.cut_count == 3
+  expect blank.spacing
+    == Spacing { direction, distances: ["0", "9.5", "10.00"].map(word => measured(word)) }
+}
+
+test "a spacing is one or more measurements, each greater than the one before" {
+  start = limits + "spacing from {each("handle", "tip")}: "
+  rule = "but each distance must be greater than the one before"
+  expect mistake_in(start) == (3, "the spacing has no distances")
+  expect mistake_in(start + "0.2 0.387 .3870 0.6") == (3, ".3870 follows 0.387, {rule}")
+  expect mistake_in(start + "3 2 1") == (3, "2 follows 3, {rule}")
+  expect mistake_in(start + "1 10 9") == (3, "9 follows 10, {rule}")
+
+  word = each("-1", "2,3", "2mm", "2.0000000001")
+  expect mistake_in(start + "1 {word}") == mistake_in(limits + "code 1: {word}")
+}
+
+test "a table has only one spacing, of either kind" {
+  first = "spacing from {each("handle", "tip")}: 1 2\n"
+  second = "spacing from {each("handle", "tip")}: {each("1 2", "x")}\n"
+  expect mistake_in(first + limits + second) == (4, "the spacing was already given on line 1")
+}
+
+test "the end that a spacing starts from is never guessed" {
+  expected = `expected "spacing from handle:" or "spacing from tip:", `
+    + "since a guess could produce a backward key"
+  expect mistake_in(limits + each("spacing: 1 2", "Spacing :")) == (3, expected)
+}
+
+test "a spacing that disagrees with the number of cuts is refused at its own line" {
+  expect mistake_in("cuts: 2\nspacing from tip: 1\ncode 1: 1\n" + limits)
+    == (2, `the spacing has 1 distance, but "cuts:" says 2`)
+  expect mistake_in("spacing from handle: 1 2\ncuts: 1\ncode 1: 1\n" + limits)
+    == (1, `the spacing has 2 distances, but "cuts:" says 1`)
+}
+
+test "that's judged after the lines and what's left out, and before the order" {
+  counts = "spacing from tip: 1\ncuts: 2\n"
+  expect mistake_in(counts + limits + "code 1: x").0 == 5
+  expect mistake_in(counts + each(limits, "code 1: 1\ntolerance: 0", "code 1: 1\nmax step: 2")).0
+    is none
+  expect mistake_in("code 1: 1\ncode 2: 1\n" + counts + limits).0 == 3
 }

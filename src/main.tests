@@ -278,6 +278,29 @@ test "a complaint has its line's number, with LF or CR LF endings" with scenario
   )
 }
 
+const spacing_line = "spacing from handle: 0.231 0.387 0.543 0.699 0.855\n"
+
+const workshop =
+  "card: Workshop\ndirection: tip to handle\nmeasurements: 0.321 0.289 .260 0.277 0.335\n"
+
+test "a spacing says how many cuts a key has" with scenarios {
+  expect_run(
+    limit_lines + entry_lines + spacing_line,
+    "card: Shed\ndirection: handle to tip\ncodes: 3 5 2 6 4 4\n" + workshop,
+    CommandResult {
+      exit_code: 1,
+      stdout: "card: Workshop\ndirection: tip to handle\ncodes: 1 3 5 4 0\n",
+      stderr: "cards.txt:3: the card has 6 cuts, but the table says 5\n",
+    },
+  )
+}
+
+test "counts that disagree are reported ahead of a slip in the order" with scenarios {
+  slipped = limit_lines + entry_lines.replace("0.290", "0.920") + spacing_line + "cuts: 6\n"
+  stderr = "table.txt:10: the spacing has 5 distances, but \"cuts:\" says 6\n"
+  expect_run(slipped, front_door, CommandResult { exit_code: 2, stderr })
+}
+
 fn expect_as_modeled(blank: model.Table, samples: [model.Sample]) {
   expected = model.expected_run(blank, samples)
   write_file("blank", blank.text())

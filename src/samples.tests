@@ -10,5 +10,5 @@ pub fn measured(word: Str) -> Measurement {
 pub fn sample_blank(tolerance: Length = 0.002, cut_count: CutCount? = none) -> Blank {
   var depths = Map<Code, Measurement>()
   for at, word in "0.320 0.305 0.290 0.275 0.260".words().list() { depths[at + 1] = measured(word) }
-  Blank { depths, tolerance, max_step: 2, cut_count }
+  Blank { depths, tolerance, max_step: 2, cut_count, spacing: none }
 }
