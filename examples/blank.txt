@@ -2,6 +2,7 @@
 tolerance: 0.002
 max step: 4
 cuts: 5
+spacing from handle: 0.231 0.387 0.543 0.699 0.855
 
 code 0: 0.335
 code 1: 0.320

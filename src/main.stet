@@ -1,13 +1,14 @@
-// bitting TABLE [CARDS]
+// bitting [--sheet] TABLE [CARDS]
 //
-// Prints the converted cards on standard output, and what's wrong with the rest on standard error.
+// Prints the converted cards, or their sheets, on standard output, and what's wrong with the rest
+// on standard error.
 import cli
 import io
 import printf
 import system
 import ./blank_file
 import ./fields { Mistake }
-import ./report { Report }
+import ./report { Form, Report }
 
 const card_rejected: u8 = 1
 const cannot_start: u8 = 2
@@ -18,11 +19,19 @@ const output_lost: u8 = 3
 // A table has "tolerance: 0.002", "max step: 4" and a line such as "code 3: 0.290" for each code.
 // It may also say how many cuts a key has, as in "cuts: 5".
 //
+// It may give the cuts' distances from one end, nearest first, which also says how many there are:
+//   spacing from handle: 0.231 0.387 0.543    (or spacing from tip:)
+//
 // A card has three lines:
 //   card: Front door
 //   direction: handle to tip    (or tip to handle)
 //   codes: 3 5 2                (or measurements: 0.290 0.260 0.305)
+//
+// A cutting sheet has a row for each cut, in the spacing's order, even if that reverses the card.
+// A row gives the distance, the table's depth, the code, the cut's number on the card, and any
+// measurement that the card has. A sheet needs a spacing, and can't be read back as a card.
 data Options {
+  sheet: Bool,             // print a cutting sheet in place of each converted card
   blank: cli.File,         // the blank's table
   cards: cli.FileOrDash?,  // the cards, which otherwise come from standard input
 }
@@ -93,6 +102,14 @@ fn deliver(outcome: Report, file_name: Str) -> u8 {
   if exit_code == 0 and not outcome.mistakes.is_empty() { card_rejected } else { exit_code }
 }
 
+// Sheets were asked for, and the table that was read has no spacing.
+spec fn lacks_spacing() -> Bool {
+  last cli.read<Options> returned given
+    and given.sheet
+    and last blank_file.read returned read
+    and read.spacing is none
+}
+
 fn main() -> u8 {
   // TABLE is read first, and then CARDS.
   claim before read_text(path) {
@@ -104,25 +121,38 @@ fn main() -> u8 {
   claim after blank_file.read(_) failed mistake { print_mistake(_, mistake) called }
 
   // Nothing is converted by a table whose measurements don't all rise, or all fall, with the code.
-  claim before report.convert_cards(key_blank, _) { key_blank.is_in_order() }
+  claim before report.convert_cards(key_blank, _, _) { key_blank.is_in_order() }
 
   // What's delivered is the conversion of the cards that were read, by the table that was read.
   claim before blank_file.read(text) { read_text.calls.size == 1 and last read_text returned text }
-  claim before report.convert_cards(key_blank, text) {
+  claim before report.convert_cards(key_blank, text, _) {
     read_text.calls.size == 2
       and last read_text returned text
       and last blank_file.read returned read
       and identical(read, key_blank)
   }
 
+  // Sheets are printed exactly when they're asked for.
+  claim before report.convert_cards(_, _, form) {
+    last cli.read<Options> returned given and (form is :sheet) == given.sheet
+  }
+
   claim before deliver(outcome, _) { last report.convert_cards returned outcome }
   claim deliver.calls.size <= 1
   claim every deliver returned exit_code { result == exit_code }
 
+  // Asking for sheets from a table with no spacing gets a complaint, and the cards aren't read.
+  claim not lacks_spacing()
+    or (result == 2 and read_text.calls.size == 1 and deliver never called and print_mistake called)
+
   // A file that can't be used makes the exit code 2. Only that or a wrong command line holds back
   // all of the cards.
   claim if read_text failed _ or blank_file.read failed _ { result == 2 }
-  claim deliver called or cli.read failed _ or read_text failed _ or blank_file.read failed _
+  claim deliver called
+    or cli.read failed _
+    or read_text failed _
+    or blank_file.read failed _
+    or lacks_spacing()
 
   // Any output that's lost makes the exit code 3. The command-line library would choose its own
   // code, so it's never left to print.
@@ -148,10 +178,17 @@ fn main() -> u8 {
     return cannot_start
   }
 
+  form: Form = if options.sheet { :sheet } else { :card }
+  if not report.can_print(key_blank, form) {
+    message = "the table has no spacing, which --sheet needs"
+    print_mistake(options.blank.text(), Mistake { line: none, message })
+    return cannot_start
+  }
+
   cards_file = options.cards?.file()
   cards_text = read_text(cards_file?.path()) catch e {
     return io.report(cannot_start, "bitting: {e}")
   }
 
-  deliver(report.convert_cards(key_blank, cards_text), cards_file?.text() else "<stdin>")
+  deliver(report.convert_cards(key_blank, cards_text, form), cards_file?.text() else "<stdin>")
 }

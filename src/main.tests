@@ -63,7 +63,7 @@ test "nothing is converted with a faulty table" with scenarios {
   with_tool(() => {
     write_file("blank", example_blank + "code 6: 0.230\n")
     expect run_command("blank cards")
-      == CommandResult { exit_code: 2, stderr: "blank:13: code 6 is already in the table\n" }
+      == CommandResult { exit_code: 2, stderr: "blank:14: code 6 is already in the table\n" }
   })
 }
 
@@ -72,7 +72,8 @@ test "a missing file or operand is refused" with scenarios {
     expect run_command(each("x cards", "blank x"))
       == CommandResult { exit_code: 2, stderr: "bitting: \"x\": no such file or folder\n" }
     expect run_command("").exit_code == 2
-    expect run_command("--help").stdout.contains("direction: handle to tip")
+    expect run_command("--help").stdout
+      .contains(each("direction: handle to tip", "spacing from tip:", "--sheet"))
   })
 }
 
@@ -124,7 +125,7 @@ test "a message doesn't pass escape codes on to the terminal" with scenarios {
 
 test "output that can't be written makes the exit code 3" with scenarios {
   with_tool(() => {
-    process = start_command(each("blank cards", "--help", "-h"))
+    process = start_command(each("blank cards", "--sheet blank cards", "--help", "-h"))
     process.close_output()
     expect process.wait_for_exit(1m) == 3
   })
@@ -149,11 +150,11 @@ const front_door = "card: Front door\ndirection: handle to tip\ncodes: 3 5 2 6 4
 const front_door_measured =
   "card: Front door\ndirection: handle to tip\n" + "measurements: 0.290 0.260 0.305 0.245 0.275\n"
 
-fn expect_run(table_text: Str, cards: Str, expected: CommandResult) {
+fn expect_run(table_text: Str, cards: Str, expected: CommandResult, options: Str = "") {
   with_tool(() => {
     write_file("table.txt", table_text)
     write_file("cards.txt", cards)
-    expect run_command("table.txt cards.txt") == expected
+    expect run_command("{options} table.txt cards.txt".trim()) == expected
   })
 }
 
@@ -299,6 +300,160 @@ test "counts that disagree are reported ahead of a slip in the order" with scena
   slipped = limit_lines + entry_lines.replace("0.290", "0.920") + spacing_line + "cuts: 6\n"
   stderr = "table.txt:10: the spacing has 5 distances, but \"cuts:\" says 6\n"
   expect_run(slipped, front_door, CommandResult { exit_code: 2, stderr })
+}
+
+const front_door_sheet = """
+  sheet: Front door
+  gauged: handle to tip
+  rows: handle to tip, as on the card
+  from handle  depth  code  card cut
+  0.231        0.290  3     1
+  0.387        0.260  5     2
+  0.543        0.305  2     3
+  0.699        0.245  6     4
+  0.855        0.275  4     5
+
+  """
+
+const workshop_sheet = """
+  sheet: Workshop
+  gauged: tip to handle
+  rows: handle to tip, the reverse of the card
+  from handle  depth  code  card cut  measured
+  0.231        0.335  0     5         0.335
+  0.387        0.275  4     4         0.277
+  0.543        0.260  5     3         .260
+  0.699        0.290  3     2         0.289
+  0.855        0.320  1     1         0.321
+
+  """
+
+test "--sheet prints a sheet in place of each card" with scenarios {
+  with_tool(() => {
+    expect run_command(each("--sheet blank cards", "blank cards --sheet"))
+      == CommandResult { stdout: front_door_sheet + "\n" + workshop_sheet }
+  })
+}
+
+test "a key's sheet has the same depth at each distance, from either end" with scenarios {
+  table_text = """
+    code 10: 2.50000
+    code 1: .5
+    Spacing  From Tip: 2 9.5 13.3000000 17.10
+    tolerance: 0.05
+    code 4: 1.1
+    max step: 6
+    code 2: 0.7
+
+    """
+  input = """
+    card: Desk
+    direction: tip to handle
+    codes: 1 4 10 4
+    card: Desk again
+    direction: handle to tip
+    codes: 4 10 4 1
+    card: Locker
+    direction: tip to handle
+    measurements: 0.45 0.75 .7 1.1
+
+    """
+  stdout = """
+    sheet: Desk
+    gauged: tip to handle
+    rows: tip to handle, as on the card
+    from tip    depth    code  card cut
+    2           .5       1     1
+    9.5         1.1      4     2
+    13.3000000  2.50000  10    3
+    17.10       1.1      4     4
+
+    sheet: Desk again
+    gauged: handle to tip
+    rows: tip to handle, the reverse of the card
+    from tip    depth    code  card cut
+    2           .5       1     4
+    9.5         1.1      4     3
+    13.3000000  2.50000  10    2
+    17.10       1.1      4     1
+
+    sheet: Locker
+    gauged: tip to handle
+    rows: tip to handle, as on the card
+    from tip    depth  code  card cut  measured
+    2           .5     1     1         0.45
+    9.5         0.7    2     2         0.75
+    13.3000000  0.7    2     3         .7
+    17.10       1.1    4     4         1.1
+
+    """
+  with_tool(() => {
+    write_file("table.txt", table_text)
+    expect run_command("--sheet table.txt", input: input) == CommandResult { stdout }
+  })
+}
+
+test "a card that's refused gets its usual complaints, and no sheet" with scenarios {
+  cards = """
+    card: Gate
+    direction: tip to handle
+    codes: 1 6 4 4 4
+    card: Shed
+    direction: handle to tip
+    codes: 3 5 2
+    card: Till
+    direction: handle to tip
+    measurements: 0.298 0.290 0.290 0.290 0.290
+    {front_door}card: Cellar
+    codes: 1 2 3 4 5
+
+    """
+  stderr = """
+    cards.txt:3: cuts 1 and 2 from the tip have codes 1 and 6, a step of 5, but the maximum is 4
+    cards.txt:6: the card has 3 cuts, but the table says 5
+    cards.txt:9: cut 1 from the handle is doubtful: 0.298 isn't within 0.002 of any table entry
+    cards.txt:14: expected "direction: handle to tip" or "direction: tip to handle", since a guess could produce a backward key
+
+    """
+  (options, stdout) = each(("--sheet", front_door_sheet), ("", front_door_measured))
+  expected = CommandResult { exit_code: 1, stdout, stderr }
+  expect_run(limit_lines + spacing_line + entry_lines, cards, expected, options)
+}
+
+test "--sheet needs a spacing, and says so before the cards are read" with scenarios {
+  stderr = "table.txt: the table has no spacing, which --sheet needs\n"
+  with_tool(() => {
+    write_file("table.txt", five_cuts)
+    write_file("cards.txt", front_door)
+    expect run_command("--sheet table.txt {each("cards.txt", "missing.txt")}")
+      == CommandResult { exit_code: 2, stderr }
+  })
+}
+
+test "no sheet is printed by a spacing that repeats a distance, or names no end" with scenarios {
+  (line, complaint) = each(
+    (
+      spacing_line.replace("0.543", ".3870"),
+      ".3870 follows 0.387, but each distance must be greater than the one before",
+    ),
+    (
+      spacing_line.replace(" from handle", ""),
+      `expected "spacing from handle:" or "spacing from tip:", `
+        + "since a guess could produce a backward key",
+    ),
+  )
+
+  expected = CommandResult { exit_code: 2, stderr: "table.txt:3: {complaint}\n" }
+  expect_run(limit_lines + line + entry_lines, front_door, expected, "--sheet")
+}
+
+test "a sheet can't be read back as a card" with scenarios {
+  with_tool(() => {
+    expect run_command(each("blank", "--sheet blank"), input: workshop_sheet) == CommandResult {
+      exit_code: 1,
+      stderr: "<stdin>:1: expected \"card: NAME\" to begin a card\n",
+    }
+  })
 }
 
 fn expect_as_modeled(blank: model.Table, samples: [model.Sample]) {

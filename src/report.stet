@@ -5,11 +5,15 @@ import ./card_file { CardLines }
 import ./conversion { Fault }
 import ./fields { Field, Mistake }
 import ./numbers { Length, Measurement }
+import ./sheet
 
 part proofs/same_key
 
 // The cards that were converted, and what was wrong with the rest, both in the file's order.
 pub data Report { output: Text, mistakes: List<Mistake> }
+
+// How a converted card is printed.
+pub type Form = card | sheet
 
 // What becomes of one card.
 type Verdict = printed(Text) | rejected(List<Mistake>)
@@ -59,8 +63,22 @@ fn describe(fault: Fault, blank: Blank, direction: Direction) -> Text {
   }
 }
 
+// A sheet can't be made without a spacing.
+pub fn can_print(blank: Blank, form: Form) -> Bool { form is :card or blank.spacing is not none }
+
+fn sheet_text(blank: Blank, written: Card, converted: Card) -> Text {
+  proved require blank.spacing is not none
+  proved require conversion.convert(blank, written) == :converted(converted)
+
+  spacing = blank.spacing else panic("the table has a spacing")
+  coded = if written.cuts is :codes(_) { written.cuts } else { converted.cuts }
+  :codes(codes) = coded else panic("measurements are converted to codes")
+  sheet.text(blank, spacing, written, codes)
+}
+
 // Gives one card's printed form, or else what's wrong with it.
-fn judge(blank: Blank, lines: CardLines) -> Verdict {
+fn judge(blank: Blank, lines: CardLines, form: Form) -> Verdict {
+  proved require can_print(blank, form)
   claim if result is :rejected(mistakes) { mistakes.size > 0 }
 
   // A card that isn't well formed gets one complaint, at the line that's at fault.
@@ -71,7 +89,10 @@ fn judge(blank: Blank, lines: CardLines) -> Verdict {
   // Any other is printed as it was converted, or has each fault reported at its line of cuts.
   claim if card_file.read(lines) returns read {
     match conversion.convert(blank, read.card) {
-      :converted(output) => result is :printed(text) and output.is_printed_as(text)
+      :converted(output) => result is :printed(text) and match form {
+        :card => output.is_printed_as(text)
+        :sheet => text == sheet_text(blank, read.card, output)
+      }
       :refused(faults) => result is :rejected(mistakes)
         and mistakes.size == faults.size
         and every at, mistake in mistakes {
@@ -90,7 +111,10 @@ fn judge(blank: Blank, lines: CardLines) -> Verdict {
 
   read = card_file.read(lines) catch mistake { return :rejected([mistake]) }
   match conversion.convert(blank, read.card) {
-    :converted(output) => :printed(output.text())
+    :converted(output) => :printed(match form {
+      :card => output.text()
+      :sheet => sheet_text(blank, read.card, output)
+    })
     :refused(faults) => :rejected(faults.map(fault => Mistake {
       line: read.cuts_line,
       message: describe(fault, blank, read.card.direction),
@@ -106,17 +130,18 @@ spec fn complaints_in(verdict: Verdict) -> List<Mistake> {
   if verdict is :rejected(mistakes) { mistakes } else { [] }
 }
 
-pub fn convert_cards(blank: Blank, text: Str) -> Report {
+pub fn convert_cards(blank: Blank, text: Str, form: Form) -> Report {
+  proved require can_print(blank, form)
   claim never panics
   claim terminates
 
   // A card that's rejected adds nothing to the output, and every other is printed once, in order.
   spec cards = card_file.split(fields.read(text))
-  claim result.output == cards.flat_map(lines => printed_in(judge(blank, lines))).join("\n")
+  claim result.output == cards.flat_map(lines => printed_in(judge(blank, lines, form))).join("\n")
 
   // The complaints are those about the rejected cards, in order, or else that there are no cards.
   claim if cards.size > 0 {
-    result.mistakes == cards.flat_map(lines => complaints_in(judge(blank, lines)))
+    result.mistakes == cards.flat_map(lines => complaints_in(judge(blank, lines, form)))
   } else {
     result.mistakes.size == 1
   }
@@ -128,12 +153,12 @@ pub fn convert_cards(blank: Blank, text: Str) -> Report {
 
   var converted = List<Text>(), mistakes = List<Mistake>()
   for at, lines in groups {
-    invariant converted == groups[..at].flat_map(done => printed_in(judge(blank, done)))
+    invariant converted == groups[..at].flat_map(done => printed_in(judge(blank, done, form)))
 
     // The cards that are done and weren't printed have had their complaints.
-    invariant mistakes == groups[..at].flat_map(done => complaints_in(judge(blank, done)))
+    invariant mistakes == groups[..at].flat_map(done => complaints_in(judge(blank, done, form)))
 
-    match judge(blank, lines) {
+    match judge(blank, lines, form) {
       :printed(card_text) => converted.push(card_text)
       :rejected(found) => mistakes.append(found)
     }

@@ -7,8 +7,8 @@ fn complaints(
   tolerance: Length = 0.002,
   cut_count: CutCount? = none,
 ) -> List<Text> {
-  report =
-    convert_cards(sample_blank(tolerance, cut_count), "card: A\ndirection: {direction}\n\n{cuts}\n")
+  text = "card: A\ndirection: {direction}\n\n{cuts}\n"
+  report = convert_cards(sample_blank(tolerance, cut_count), text, :card)
   expect report.output == ""
   expect report.mistakes.all(mistake => mistake.line == 4)
   report.mistakes.map(mistake => mistake.message)
@@ -56,14 +56,14 @@ test "a line of cuts that can't be read isn't counted" {
 
 test "good cards are converted around a bad one" {
   text = "card: A\ndirection: handle to tip\ncodes: 1 2\ncard:\ncard: C\ndirection: tip to handle\nmeasurements: 0.26"
-  expect convert_cards(sample_blank(), text) == Report {
+  expect convert_cards(sample_blank(), text, :card) == Report {
     output: "card: A\ndirection: handle to tip\nmeasurements: 0.320 0.305\n\ncard: C\ndirection: tip to handle\ncodes: 5\n",
     mistakes: [Mistake { line: 4, message: "the card has no name" }],
   }
 }
 
 test "a file with no cards is a mistake" {
-  expect convert_cards(sample_blank(), each("", "# Nothing yet\n\n"))
+  expect convert_cards(sample_blank(), each("", "# Nothing yet\n\n"), :card)
     == Report { output: "", mistakes: [Mistake { line: none, message: "there are no cards" }] }
 }
 
@@ -72,8 +72,9 @@ const syntax: List<Text> = ["", "#", ":", " ", "\r", "\u{2028}", "\u{feff}", "ca
 
 test "whatever its name, a printed card converts back to the same card" (start: Text, end: Text) {
   name = start + each(syntax) + end
-  there = convert_cards(sample_blank(), "card: {name}\ndirection: tip to handle\ncodes: 1 3 2\n")
-  back = convert_cards(sample_blank(), there.output)
+  there =
+    convert_cards(sample_blank(), "card: {name}\ndirection: tip to handle\ncodes: 1 3 2\n", :card)
+  back = convert_cards(sample_blank(), there.output, :card)
   expect back.output
     == there.output.replace("\nmeasurements: 0.320 0.290 0.305\n", "\ncodes: 1 3 2\n")
   expect there.output == "" or back.mistakes.is_empty()

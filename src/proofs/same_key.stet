@@ -39,7 +39,7 @@ spec fn has_the_same_cuts(blank: Blank, written: Field, printed_line: [u8]) -> B
 }
 
 pub proof fn printed_key_is_the_written_key(blank: Blank, lines: CardLines) {
-  claim if judge(blank, lines) is :printed(text) {
+  claim if judge(blank, lines, :card) is :printed(text) {
     printed = text.line_list()
     lines.size == 3
       and printed.size == 3
@@ -50,7 +50,7 @@ pub proof fn printed_key_is_the_written_key(blank: Blank, lines: CardLines) {
       and (blank.cut_count is none or blank.cut_count == printed[2].word_list().size - 1)
   }
 
-  if judge(blank, lines) is :printed(text) {
+  if judge(blank, lines, :card) is :printed(text) {
     prove card_file.read(lines) returns _
     if card_file.read(lines) returns read {
       if conversion.convert(blank, read.card) is :converted(output) {
