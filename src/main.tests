@@ -456,19 +456,22 @@ test "a sheet can't be read back as a card" with scenarios {
   })
 }
 
-fn expect_as_modeled(blank: model.Table, samples: [model.Sample]) {
-  expected = model.expected_run(blank, samples)
+fn expect_as_modeled(blank: model.Table, samples: [model.Sample], wants_sheets: Bool = false) {
+  expected = model.expected_run(blank, samples, wants_sheets)
   write_file("blank", blank.text())
-  expect run_command("blank", input: expected.input) == CommandResult {
-    exit_code: expected.exit_code,
-    stdout: expected.stdout,
-    stderr: expected.stderr,
-  }
+  expect run_command(if wants_sheets { "--sheet blank" } else { "blank" }, input: expected.input)
+    == CommandResult {
+      exit_code: expected.exit_code,
+      stdout: expected.stdout,
+      stderr: expected.stderr,
+    }
 }
 
 test "matches a plain model" (blank: model.Table, first: model.Sample, rest: List<model.Sample>)
     with scenarios {
-  with_tool(() => expect_as_modeled(blank, [first] + rest))
+  with_tool(() => {
+    for wants_sheets in [false, true] { expect_as_modeled(blank, [first] + rest, wants_sheets) }
+  })
 }
 
 // Most generated cards have some fault, so this makes sure of the ones that convert.
@@ -495,6 +498,33 @@ test "matches the model on every card of three cuts" with scenarios {
   })
 
   with_tool(() => expect_as_modeled(blank, samples))
+}
+
+test "matches the model on sheets, for each end of the spacing and of the card" with scenarios {
+  count = each(1, 2, 3)
+  blank = model.Table {
+    first: model.Entry { code: 10, depth: 8 },
+    rest: [model.Entry { code: 2, depth: 1 }, model.Entry { code: 7, depth: 4 }],
+    tolerance: 1,
+    max_step: 5,
+    cut_count: none,
+    spacing: model.Spacing { starts_at_tip: each(true, false), count, zeros: each(0, 12) },
+  }
+
+  starts_at_tip = each(true, false)
+  is_measured = each(true, false)
+
+  // As measurements, these are exact, worn or doubtful. As codes, they're all three and one
+  // unknown.
+  cuts: [model.Depth] = [1, 3, 6, 8]
+  samples = List.filled_by(4.pow(count), n => model.Sample {
+    starts_at_tip,
+    is_measured,
+    first: cuts[n % 4],
+    rest: [cuts[n / 4 % 4], cuts[n / 16]][..count - 1],
+  })
+
+  with_tool(() => expect_as_modeled(blank, samples, wants_sheets: true))
 }
 
 test "matches the model on every order of four depths, with ties" with scenarios {

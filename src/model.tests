@@ -2,7 +2,7 @@
 // from a small range so that ties and the edges of the tolerance come up often.
 
 type Small = Int where 0 <= it <= 3
-type Depth = Int where 0 <= it <= 9
+pub type Depth = Int where 0 <= it <= 9
 type Code = Int where 0 <= it <= 12
 type CutCount = Int where 1 <= it <= 4
 
@@ -11,8 +11,13 @@ pub data Entry { code: Code, depth: Depth }
 // Few tables would be in order by chance, so the depths may be dealt out again by code.
 pub type Arrangement = as_drawn | rising | falling
 
+// The distances are 1, 2, 3 and so on. The last has this many zeros after its point, so that it may
+// be wider than its heading.
+pub data Spacing { starts_at_tip: Bool, count: CutCount, zeros: Code }
+
 // The entries may come in any order, skip codes and share a depth. The lines for the tolerance, the
-// maximum step and any cut count go in among them, after as many lines as `limits_at` says.
+// maximum step, any cut count and any spacing go in among them, after as many lines as `limits_at`
+// says.
 pub data Table {
   first: Entry,
   rest: List<Entry>,
@@ -20,7 +25,8 @@ pub data Table {
   tolerance: Small,
   max_step: Code,
   cut_count: CutCount?,
-  limits_at: (Small, Small, Small) = (0, 1, 2),
+  spacing: Spacing? = none,
+  limits_at: (Small, Small, Small, Small) = (0, 1, 2, 3),
 }
 
 pub data Sample { starts_at_tip: Bool?, is_measured: Bool, first: Depth, rest: List<Depth> }
@@ -28,6 +34,16 @@ pub data Sample { starts_at_tip: Bool?, is_measured: Bool, first: Depth, rest: L
 pub data Run { input: Text, exit_code: u8, stdout: Text, stderr: Text }
 
 fn inches(thousandths: Int) -> Text { "0.{thousandths.zero_pad(3)}" }
+
+fn end_name(is_tip: Bool) -> Str {
+  if is_tip { "tip" } else { "handle" }
+}
+
+fn way_from(is_tip: Bool) -> Text { "{end_name(is_tip)} to {end_name(not is_tip)}" }
+
+fn Spacing.distances(self) -> List<Text> {
+  List.filled_by(@count - 1, at => "{at + 1}") + ["{@count}.0{"0".repeat(@zeros)}"]
+}
 
 // The program refuses a code that's given twice, so only its first entry is written.
 fn Table.entries(self) -> List<Entry> {
@@ -51,23 +67,41 @@ pub fn Table.text(self) -> Text {
     lines.insert(min(@limits_at.2, lines.size), "cuts: {count}\n")
   }
 
+  if @spacing is some(spacing) {
+    line = "spacing from {end_name(spacing.starts_at_tip)}: {spacing.distances().join(" ")}\n"
+    lines.insert(min(@limits_at.3, lines.size), line)
+  }
+
   lines.join("")
 }
 
-// The complaint about the lowest code that doesn't go the way that the two lowest do.
-fn Table.complaint(self) -> Text? {
+fn Table.line_of(self, start: Str) -> Int {
+  1
+    + (@text().lines().find_where(line => line.starts_with(start))
+      else panic("there's such a line"))
+}
+
+// The complaint about counts that disagree, or else the lowest code that doesn't go the way that
+// the two lowest do, or else a spacing that's needed.
+fn Table.complaint(self, wants_sheets: Bool) -> Text? {
+  if @spacing is some(spacing) and @cut_count is some(count) and count != spacing.count {
+    has = spacing.count.with_noun("distance", "distances")
+    return "blank:{@line_of("spacing")}: the spacing has {has}, but \"cuts:\" says {count}\n"
+  }
+
   entries = @entries().sorted_by(entry => entry.code)
   named = entries.map(entry => "code {entry.code} ({inches(entry.depth)})")
   for at in 1..entries.size {
     way = (entries[at].depth - entries[at - 1].depth).sign()
     if way != 0 and way == (entries[1].depth - entries[0].depth).sign() { continue }
-    line = @text()
-        .lines()
-        .find_where(each_line => each_line.starts_with("code {entries[at].code}:"))
-      else panic("each entry has a line")
+    line = @line_of("code {entries[at].code}:")
     earlier = if at == 1 { named[0] } else { "{named[at - 2]} and {named[at - 1]}" }
-    return "blank:{line + 1}: {named[at]} follows {earlier}, "
+    return "blank:{line}: {named[at]} follows {earlier}, "
       + "but the measurements must all rise, or all fall, with the code\n"
+  }
+
+  if wants_sheets and @spacing is none {
+    return "blank: the table has no spacing, which --sheet needs\n"
   }
 
   none
@@ -81,14 +115,17 @@ fn Table.card_codes(self) -> List<Int> {
   codes + [unknown]
 }
 
+fn Table.fitting(self, is_measured: Bool, cut: Int) -> List<Entry> {
+  @entries().filter(entry => {
+    if is_measured { (entry.depth - cut).abs() <= @tolerance } else { entry.code == cut }
+  })
+}
+
 // Returns the output's line of cuts, and the complaints that would hold it back.
 fn judge(blank: Table, is_measured: Bool, cuts: [Int], start: Str) -> (Text, List<Text>) {
-  fitting = cuts.map(cut => blank.entries().filter(entry => {
-    if is_measured { (entry.depth - cut).abs() <= blank.tolerance } else { entry.code == cut }
-  }))
-
+  fitting = cuts.map(cut => blank.fitting(is_measured, cut))
   var line = if is_measured { "codes:" } else { "measurements:" }, complaints = List<Text>()
-  if blank.cut_count is some(count) and count != cuts.size {
+  if (blank.cut_count else blank.spacing?.count) is some(count) and count != cuts.size {
     has = if cuts.size == 1 { "1 cut" } else { "{cuts.size} cuts" }
     complaints.push("the card has {has}, but the table says {count}")
   }
@@ -119,10 +156,48 @@ fn judge(blank: Table, is_measured: Bool, cuts: [Int], start: Str) -> (Text, Lis
   (line, complaints)
 }
 
+// A sheet's lines after its name, built a column at a time.
+fn sheet(
+  blank: Table,
+  spacing: Spacing,
+  starts_at_tip: Bool,
+  is_measured: Bool,
+  cuts: [Int],
+) -> Text {
+  var numbers = List.filled_by(cuts.size, at => at + 1), order = "as on the card"
+  if starts_at_tip != spacing.starts_at_tip {
+    numbers.reverse()
+    order = "the reverse of the card"
+  }
+
+  entries = numbers.map(number => blank.fitting(is_measured, cuts[number - 1])[0])
+  var columns: List<(Text, List<Text>)> = [
+    ("from {end_name(spacing.starts_at_tip)}", spacing.distances()),
+    ("depth", entries.map(entry => inches(entry.depth))),
+    ("code", entries.map(entry => "{entry.code}")),
+    ("card cut", numbers.map(number => "{number}")),
+  ]
+
+  if is_measured {
+    columns.push(("measured", numbers.map(number => inches(cuts[number - 1]))))
+  }
+
+  var lines: List<Text> = List.filled(cuts.size + 1, "")
+  for (title, cells) in columns {
+    for at, cell in [title] + cells { lines[at] += cell }
+    width = lines.map(line => line.size).max() else panic("there's a heading")
+    for edit line in lines { line += " ".repeat(width + 2 - line.size) }
+  }
+
+  "gauged: {way_from(starts_at_tip)}\nrows: {way_from(spacing.starts_at_tip)}, {order}\n"
+    + lines.map(line => "{line.trim_end()}\n").join("")
+}
+
 // Writes the samples as cards of three lines each, and says what the program should print.
-pub fn expected_run(blank: Table, samples: [Sample]) -> Run {
+pub fn expected_run(blank: Table, samples: [Sample], wants_sheets: Bool) -> Run {
   var input = "", printed = List<Text>(), stderr = ""
   codes = blank.card_codes()
+  refusal = blank.complaint(wants_sheets)
   for at, sample in samples {
     cuts = ([sample.first] + sample.rest).map(cut => if sample.is_measured {
       Int(cut)
@@ -140,15 +215,24 @@ pub fn expected_run(blank: Table, samples: [Sample]) -> Run {
       continue
     }
 
-    (start, end) = if starts_at_tip { ("tip", "handle") } else { ("handle", "tip") }
-    heading = "card: {at}\ndirection: {start} to {end}\n"
+    heading = "card: {at}\ndirection: {way_from(starts_at_tip)}\n"
     input += heading + cuts_line
-    (line, complaints) = judge(blank, sample.is_measured, cuts, start)
-    if complaints.is_empty() { printed.push("{heading}{line}\n") }
+    if refusal is not none { continue }
+    (line, complaints) = judge(blank, sample.is_measured, cuts, end_name(starts_at_tip))
+    if complaints.is_empty() {
+      printed.push(
+        if wants_sheets and blank.spacing is some(spacing) {
+          "sheet: {at}\n" + sheet(blank, spacing, starts_at_tip, sample.is_measured, cuts)
+        } else {
+          "{heading}{line}\n"
+        }
+      )
+    }
+
     for complaint in complaints { stderr += "{place}: {complaint}\n" }
   }
 
-  if blank.complaint() is some(complaint) {
+  if refusal is some(complaint) {
     return Run { input, exit_code: 2, stdout: "", stderr: complaint }
   }
 

@@ -28,6 +28,32 @@ test "$code" = 1
 test "$(grep '^card: ' measured)" = 'card: Long'
 test "$(grep -c ': the card has 5 cuts, but the table says 500000$' complaints)" = 100000
 
+# The long card was gauged from the tip, so its sheet starts with its last cut.
+awk 'BEGIN {
+  printf "spacing from handle:"
+  for (n = 1; n <= 500000; n++) printf " %d.5", n
+  print ""
+}' | cat blank - > spaced
+code=0
+"$PROGRAM" --sheet spaced cards > sheets 2> sheet_complaints || code=$?
+test "$code" = 1
+cmp complaints sheet_complaints
+awk 'BEGIN {
+  print "sheet: Long\ngauged: tip to handle\nrows: handle to tip, the reverse of the card"
+  print "from handle  depth  code  card cut"
+  for (n = 1; n <= 500000; n++) {
+    code = (500000 - n) % 10
+    printf "%-11s  0.%d  %-4d  %d\n", n ".5", 335 - 15 * code, code, 500001 - n
+  }
+}' | cmp - sheets
+
+# With five distances, all of the other cards get a sheet.
+{ cat blank; echo 'spacing from tip: 1 2 3 4 5'; } > spaced
+code=0
+"$PROGRAM" --sheet spaced cards > sheets 2> complaints || code=$?
+test "$code" = 1
+test "$(grep -c '^1         0.335  0     5$' sheets)" = 100000
+
 # A long table whose lines are shuffled, and then the same with a slip at its highest code.
 awk 'BEGIN {
   print "tolerance: 0\nmax step: 9"
