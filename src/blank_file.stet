@@ -145,9 +145,17 @@ fn read_spacing(field: Field) -> Spacing {
   claim if succeeds { is_spacing_on(result, field) and result.distances.size > 0 }
   claim if fails mistake { mistake.line == field.line }
 
-  distances = field.value.words().list().map(word => field.measurement(word))
+  words = field.value.words().list()
+  distances = words.map(word => field.measurement(word))
+  prove every at, word in words {
+    distances[at].written == word and numbers.is_measurement(word)
+  }
+
+  prove every at, word in words { Length.read(word) == distances[at].length }
   if distances.is_empty() { fail field.mistake("the spacing has no distances") }
   for at in 1..distances.size {
+    invariant every done in 1..at { distances[done - 1].length < distances[done].length }
+
     if distances[at].length <= distances[at - 1].length {
       fail field.mistake(
         "{distances[at].written} follows {distances[at - 1].written}, "

@@ -4,7 +4,7 @@ import ./card { Card, Direction }
 import ./card_file { CardLines }
 import ./conversion { Fault }
 import ./fields { Field, Mistake }
-import ./numbers { Length, Measurement }
+import ./numbers { Code, Length, Measurement }
 import ./sheet
 
 part proofs/same_key
@@ -66,14 +66,12 @@ fn describe(fault: Fault, blank: Blank, direction: Direction) -> Text {
 // A sheet can't be made without a spacing.
 pub fn can_print(blank: Blank, form: Form) -> Bool { form is :card or blank.spacing is not none }
 
-fn sheet_text(blank: Blank, written: Card, converted: Card) -> Text {
-  proved require blank.spacing is not none
-  proved require conversion.convert(blank, written) == :converted(converted)
+// Either a card or its conversion is in codes.
+fn codes_of(written: Card, converted: Card) -> List<Code> {
+  proved require written.cuts is :codes(_) or converted.cuts is :codes(_)
 
-  spacing = blank.spacing else panic("the table has a spacing")
-  coded = if written.cuts is :codes(_) { written.cuts } else { converted.cuts }
-  :codes(codes) = coded else panic("measurements are converted to codes")
-  sheet.text(blank, spacing, written, codes)
+  if written.cuts is :codes(codes) { return codes }
+  if converted.cuts is :codes(codes) { codes } else { panic("measurements become codes") }
 }
 
 // Gives one card's printed form, or else what's wrong with it.
@@ -91,7 +89,8 @@ fn judge(blank: Blank, lines: CardLines, form: Form) -> Verdict {
     match conversion.convert(blank, read.card) {
       :converted(output) => result is :printed(text) and match form {
         :card => output.is_printed_as(text)
-        :sheet => text == sheet_text(blank, read.card, output)
+        :sheet => blank.spacing is some(spacing)
+          and sheet.is_sheet(text, blank, spacing, read.card, codes_of(read.card, output))
       }
       :refused(faults) => result is :rejected(mistakes)
         and mistakes.size == faults.size
@@ -113,7 +112,10 @@ fn judge(blank: Blank, lines: CardLines, form: Form) -> Verdict {
   match conversion.convert(blank, read.card) {
     :converted(output) => :printed(match form {
       :card => output.text()
-      :sheet => sheet_text(blank, read.card, output)
+      :sheet => {
+        spacing = blank.spacing else panic("a sheet has a spacing")
+        sheet.text(blank, spacing, read.card, codes_of(read.card, output))
+      }
     })
     :refused(faults) => :rejected(faults.map(fault => Mistake {
       line: read.cuts_line,

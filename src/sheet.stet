@@ -2,9 +2,73 @@
 import ./blank { Blank, Spacing }
 import ./card { Card }
 import ./columns
-import ./numbers { Code }
+import ./numbers { Code, Measurement }
+import ./whitespace
+
+// The line is the row at the spacing's distance number `place`, for the card's cut number `at`.
+pub spec fn is_row(
+  line: [u8],
+  blank: Blank,
+  distance: Measurement,
+  card: Card,
+  codes: [Code],
+  at: Int,
+) -> Bool {
+  code = codes.get(at) else return false
+  depth = blank.depths.get(code) else return false
+  words = line.word_list()
+  words.size == (if card.cuts is :measurements(_) { 5 } else { 4 })
+    and words[0] == distance.written
+    and words[1] == depth.written
+    and words[2] == decimal(code)
+    and words[3] == decimal(at + 1)
+    and if card.cuts is :measurements(measurements) {
+      measurements.get(at) is some(measured) and words[4] == measured.written
+    }
+}
+
+pub spec fn headings(spacing: Spacing, card: Card) -> [u8] {
+  (if spacing.direction is :handle_to_tip { "from handle" } else { "from tip" })
+    + " depth code card cut"
+    + if card.cuts is :measurements(_) { " measured" } else { "" }
+}
+
+// Someone who reads the text finds the card's name, both directions, the headings, and then a row
+// for each distance. The cut that's so many from the spacing's end is as many from that end of the
+// card.
+pub spec fn is_sheet(
+  text: [u8],
+  blank: Blank,
+  spacing: Spacing,
+  card: Card,
+  codes: [Code],
+) -> Bool {
+  lines = text.line_list()
+  is_reversed = card.direction != spacing.direction
+  lines.size == 4 + spacing.distances.size
+    and text.ends_with("\n")
+    and lines[0] == "sheet: " + card.name
+    and lines[1] == "gauged: " + card.direction.words
+    and lines[2]
+      == "rows: "
+        + spacing.direction.words
+        + if is_reversed { ", the reverse of the card" } else { ", as on the card" }
+    and lines[3].word_list() == headings(spacing, card).word_list()
+    and every place, distance in spacing.distances {
+      is_row(
+        lines[4 + place],
+        blank,
+        distance,
+        card,
+        codes,
+        if is_reversed { codes.size - 1 - place } else { place },
+      )
+    }
+}
 
 fn heading(spacing: Spacing, card: Card) -> List<Text> {
+  claim result.join(" ") == headings(spacing, card)
+
   var cells: List<Text> = ["from {spacing.direction.start}", "depth", "code", "card cut"]
   if card.cuts is :measurements(_) { cells.push("measured") }
   cells
@@ -14,6 +78,7 @@ fn heading(spacing: Spacing, card: Card) -> List<Text> {
 fn row(blank: Blank, spacing: Spacing, card: Card, codes: [Code], place: Size) -> List<Text> {
   proved require place < codes.size and codes.size == spacing.distances.size == card.cuts.count()
   proved require every code in codes { blank.depths.has(code) }
+  claim every cell in result { whitespace.is_word(cell) }
 
   at = if card.direction == spacing.direction { place } else { codes.size - 1 - place }
   var cells: List<Text> = [
@@ -31,6 +96,7 @@ fn row(blank: Blank, spacing: Spacing, card: Card, codes: [Code], place: Size) -
 pub fn text(blank: Blank, spacing: Spacing, card: Card, codes: [Code]) -> Text {
   proved require codes.size == spacing.distances.size == card.cuts.count()
   proved require every code in codes { blank.depths.has(code) }
+  claim is_sheet(result, blank, spacing, card, codes)
 
   is_as_gauged = card.direction == spacing.direction
   order = if is_as_gauged { "as on the card" } else { "the reverse of the card" }
@@ -42,5 +108,12 @@ pub fn text(blank: Blank, spacing: Spacing, card: Card, codes: [Code]) -> Text {
 
   titles = heading(spacing, card)
   rows = List.filled_by(codes.size, place => row(blank, spacing, card, codes, place))
-  (top + columns.lined_up([titles] + rows, titles.size)).join("\n") + "\n"
+  spec cells_of = rows
+  lines = top + columns.lined_up([titles] + rows, titles.size)
+  proof whitespace.joined_lines_split(lines)
+  prove every place, cells in cells_of { lines[4 + place].bytes.word_list() == cells } by {
+    whitespace.joined_words_split(cells)
+  }
+
+  lines.join("\n") + "\n"
 }
