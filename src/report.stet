@@ -1,5 +1,5 @@
 // Converts a whole file of cards, and puts each fault into words.
-import ./blank { Blank }
+import ./blank { Blank, Spacing }
 import ./card { Card, Direction }
 import ./card_file { CardLines }
 import ./conversion { Fault }
@@ -7,7 +7,7 @@ import ./fields { Field, Mistake }
 import ./numbers { Code, Length, Measurement }
 import ./sheet
 
-part proofs/same_key
+part proofs/same_key, proofs/same_place
 
 // The cards that were converted, and what was wrong with the rest, both in the file's order.
 pub data Report { output: Text, mistakes: List<Mistake> }

@@ -1,0 +1,133 @@
+// The harm that must never happen on a sheet: a cut at the wrong place on the blade, or one that
+// the converted card wouldn't have.
+//
+// Like the claim in same_key, these compare the words that came in with the words that go out.
+part of report
+
+// A card gets a sheet exactly when it would be converted, and otherwise the same complaints.
+pub proof fn same_cards_are_refused(blank: Blank, lines: CardLines) {
+  require blank.spacing is not none
+  claim (judge(blank, lines, :sheet) is :printed(_)) == (judge(blank, lines, :card) is :printed(_))
+  claim complaints_in(judge(blank, lines, :sheet)) == complaints_in(judge(blank, lines, :card))
+}
+
+// The words of a line of codes, if that's what was written, or else of the one that's printed.
+spec fn code_words(written: Field, card_text: [u8]) -> List<List<u8>> {
+  if written.label.equals_no_case_ascii("codes") { return written.value.word_list() }
+  line = card_text.line_list().get(2) else return []
+  words = line.word_list()
+  if words.is_empty() { [] } else { words[1..] }
+}
+
+// The line begins with this distance, the table's depth for this code, and the code.
+spec fn cuts_at(blank: Blank, line: [u8], distance: Measurement, code_word: [u8]) -> Bool {
+  words = line.word_list()
+  words.size >= 3
+    and words[0] == distance.written
+    and is_entry_for(blank, code_word, words[1])
+    and words[2] == code_word
+}
+
+// The sheet has a row for each of the key's codes, which run from the handle, at that cut's
+// distance.
+spec fn is_laid_out(blank: Blank, key: [[u8]], sheet_text: [u8]) -> Bool {
+  spacing = blank.spacing else return false
+  lines = sheet_text.line_list()
+  lines.size == 4 + key.size
+    and spacing.distances.size == key.size
+    and every place, distance in spacing.distances {
+      at = if spacing.direction is :handle_to_tip { place } else { key.size - 1 - place }
+      cuts_at(blank, lines[4 + place], distance, key[at])
+    }
+}
+
+// The codes that a card has without --sheet, as they lie along the blade from its handle.
+spec fn key_from_handle(lines: CardLines, card_text: [u8]) -> List<List<u8>> {
+  if lines.size < 3 { return [] }
+  codes = code_words(lines[2], card_text)
+  if lines[1].value.equals_no_case_ascii("handle to tip") { codes } else { codes.reversed() }
+}
+
+pub proof fn each_cut_is_at_its_place(blank: Blank, lines: CardLines) {
+  require blank.spacing is not none
+  claim if judge(blank, lines, :card) is :printed(card_text)
+      and judge(blank, lines, :sheet) is :printed(sheet_text) {
+    is_laid_out(blank, key_from_handle(lines, card_text), sheet_text)
+  }
+
+  if judge(blank, lines, :card) is :printed(card_text)
+      and judge(blank, lines, :sheet) is :printed(sheet_text) {
+    prove card_file.read(lines) returns _
+    if card_file.read(lines) returns read and blank.spacing is some(spacing) {
+      if conversion.convert(blank, read.card) is :converted(output) {
+        spec codes = codes_of(read.card, output)
+        prove code_words(lines[2], card_text) == codes.map(code => decimal(code))
+        prove lines[1].value.equals_no_case_ascii("handle to tip")
+          == (read.card.direction is :handle_to_tip)
+        rows_are_laid_out(
+          blank,
+          spacing,
+          read.card,
+          codes,
+          key_from_handle(lines, card_text),
+          sheet_text,
+        )
+      }
+    }
+  }
+}
+
+proof fn rows_are_laid_out(
+  blank: Blank,
+  spacing: Spacing,
+  card: Card,
+  codes: [Code],
+  key: [[u8]],
+  sheet_text: [u8],
+) {
+  require blank.spacing == spacing, codes.size == spacing.distances.size
+  require sheet.is_sheet(sheet_text, blank, spacing, card, codes)
+  require key.size == codes.size and every at, word in key {
+    word == decimal(codes[if card.direction is :handle_to_tip { at } else { codes.size - 1 - at }])
+  }
+
+  claim is_laid_out(blank, key, sheet_text)
+}
+
+// Two cards of one key get the same distance and depth on each row, whichever ends they start from,
+// and whether they're in codes or measurements.
+pub proof fn either_end_gives_the_same_cuts(blank: Blank, one: CardLines, other: CardLines) {
+  require blank.spacing is not none
+  claim if judge(blank, one, :card) is :printed(one_card)
+      and judge(blank, other, :card) is :printed(other_card)
+      and key_from_handle(one, one_card) == key_from_handle(other, other_card)
+      and judge(blank, one, :sheet) is :printed(one_sheet)
+      and judge(blank, other, :sheet) is :printed(other_sheet) {
+    have_the_same_cuts(one_sheet, other_sheet)
+  }
+
+  each_cut_is_at_its_place(blank, one)
+  each_cut_is_at_its_place(blank, other)
+  if judge(blank, one, :card) is :printed(one_card)
+      and judge(blank, one, :sheet) is :printed(one_sheet)
+      and judge(blank, other, :sheet) is :printed(other_sheet) {
+    one_key_has_one_layout(blank, key_from_handle(one, one_card), one_sheet, other_sheet)
+  }
+}
+
+// Each row of the two sheets begins with the same distance, depth and code.
+spec fn have_the_same_cuts(one_sheet: [u8], other_sheet: [u8]) -> Bool {
+  one = one_sheet.line_list()
+  other = other_sheet.line_list()
+  one.size == other.size and every place in 0..one.size - 4 {
+    every column in 0..3 {
+      one[4 + place].word_list().get(column) == other[4 + place].word_list().get(column)
+    }
+  }
+}
+
+proof fn one_key_has_one_layout(blank: Blank, key: [[u8]], one: [u8], other: [u8]) {
+  claim if is_laid_out(blank, key, one) and is_laid_out(blank, key, other) {
+    have_the_same_cuts(one, other)
+  }
+}
