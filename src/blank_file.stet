@@ -154,8 +154,6 @@ fn read_spacing(field: Field) -> Spacing {
   prove every at, word in words { Length.read(word) == distances[at].length }
   if distances.is_empty() { fail field.mistake("the spacing has no distances") }
   for at in 1..distances.size {
-    invariant every done in 1..at { distances[done - 1].length < distances[done].length }
-
     if distances[at].length <= distances[at - 1].length {
       fail field.mistake(
         "{distances[at].written} follows {distances[at - 1].written}, "

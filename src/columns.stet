@@ -29,6 +29,7 @@ fn padded(cells: [Text], widths: [Int]) -> Text {
 
   var line = ""
   for at, cell in cells {
+    // The padding so far has neither added a word nor run two together.
     invariant shows(line, cells[..at])
 
     proof cell_is_added(line, cells[..at], cell, if at == cells.size - 1 { 0 } else { widths[at] })

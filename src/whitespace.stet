@@ -54,18 +54,6 @@ pub proof fn three_lines_split(first: [u8], second: [u8], third: [u8]) {
 pub proof fn joined_lines_split(lines: [[u8]]) {
   require lines.size > 0, every line in lines { is_one_line(line) }
   claim (lines.join("\n") + "\n").line_list() == lines
-
-  lines_split_off(lines, "")
-}
-
-proof fn lines_split_off(lines: [[u8]], rest: [u8]) {
-  require lines.size > 0, every line in lines { is_one_line(line) }
-  decreases lines.size
-  claim (lines.join("\n") + "\n" + rest).line_list() == lines + rest.line_list()
-
-  spec last = lines[lines.size - 1]
-  first_line_splits_off(last, rest)
-  if lines.size > 1 { lines_split_off(lines[..lines.size - 1], last + "\n" + rest) }
 }
 
 // Spaces at the end of a text add no word.
@@ -73,10 +61,7 @@ pub proof fn padding_adds_no_word(text: [u8], count: Int) {
   decreases count
   claim (text + repeated_byte(' ', count)).word_list() == text.word_list()
 
-  if count > 0 {
-    padding_adds_no_word(text, count - 1)
-    words_around_a_space(text + repeated_byte(' ', count - 1), "")
-  }
+  if count > 0 { padding_adds_no_word(text, count - 1) }
 }
 
 // A control byte is a whole character, so a text that has no such character has no such byte.

@@ -61,6 +61,8 @@ pub proof fn each_cut_is_at_its_place(blank: Blank, lines: CardLines) {
     if card_file.read(lines) returns read and blank.spacing is some(spacing) {
       if conversion.convert(blank, read.card) is :converted(output) {
         spec codes = codes_of(read.card, output)
+
+        // The sheet is made from the codes that are written or printed, and the stated direction.
         prove code_words(lines[2], card_text) == codes.map(code => decimal(code))
         prove lines[1].value.equals_no_case_ascii("handle to tip")
           == (read.card.direction is :handle_to_tip)
@@ -108,11 +110,6 @@ pub proof fn either_end_gives_the_same_cuts(blank: Blank, one: CardLines, other:
 
   each_cut_is_at_its_place(blank, one)
   each_cut_is_at_its_place(blank, other)
-  if judge(blank, one, :card) is :printed(one_card)
-      and judge(blank, one, :sheet) is :printed(one_sheet)
-      and judge(blank, other, :sheet) is :printed(other_sheet) {
-    one_key_has_one_layout(blank, key_from_handle(one, one_card), one_sheet, other_sheet)
-  }
 }
 
 // Each row of the two sheets begins with the same distance, depth and code.
@@ -123,11 +120,5 @@ spec fn have_the_same_cuts(one_sheet: [u8], other_sheet: [u8]) -> Bool {
     every column in 0..3 {
       one[4 + place].word_list().get(column) == other[4 + place].word_list().get(column)
     }
-  }
-}
-
-proof fn one_key_has_one_layout(blank: Blank, key: [[u8]], one: [u8], other: [u8]) {
-  claim if is_laid_out(blank, key, one) and is_laid_out(blank, key, other) {
-    have_the_same_cuts(one, other)
   }
 }
