@@ -5,7 +5,7 @@ import ./columns
 import ./numbers { Code, Measurement }
 import ./whitespace
 
-// The line is the row at the spacing's distance number `place`, for the card's cut number `at`.
+// The line puts the card's cut number `at`, counting from 0, at this distance.
 pub spec fn is_row(
   line: [u8],
   blank: Blank,
@@ -34,8 +34,7 @@ pub spec fn headings(spacing: Spacing, card: Card) -> [u8] {
 }
 
 // Someone who reads the text finds the card's name, both directions, the headings, and then a row
-// for each distance. The cut that's so many from the spacing's end is as many from that end of the
-// card.
+// for each distance. The rows reverse the card exactly when it starts at the other end.
 pub spec fn is_sheet(
   text: [u8],
   blank: Blank,
