@@ -1,6 +1,7 @@
 # bitting
 
-Converts locksmiths' key cards from depth codes to measurements, or from measurements to codes.
+Converts locksmiths' key cards from depth codes to measurements, or from measurements to codes. It
+can also print a cutting sheet for each card, which says where each cut goes.
 
     stet release -o out/bitting
     out/bitting examples/blank.txt examples/cards.txt
@@ -20,8 +21,19 @@ It gives the tolerance, the maximum step and each code's measurement, once each 
     code 1: 0.320
 
 The `cuts:` line says how many cuts a key has, as a whole number from 1. A card with more or fewer
-is refused. The line may be left out, but then any number of cuts is allowed, so a card with a cut
-missing converts as a shorter key.
+is refused. The line may be left out, but unless the table has a spacing, any number of cuts is then
+allowed, so a card with a cut missing converts as a shorter key.
+
+A table may have one spacing line, anywhere among its lines:
+
+    spacing from handle: 0.231 0.387 0.543 0.699 0.855
+
+For a key that stops at its tip, write `spacing from tip:`. A plain `spacing:` is refused, since a
+guess could produce a backward key. The values are the cuts' distances from that end, nearest first,
+written like any measurement. There's at least one, and each is greater than the one before.
+
+The spacing says how many cuts a key has, just as `cuts:` does, with or without `--sheet`. A table
+may have both lines, but if they disagree it's refused at the spacing line.
 
 Taken in order of code, the measurements must all rise or all fall, and the two lowest codes settle
 which. Equal measurements break the order. A table that's out of order is refused at the lowest code
@@ -56,6 +68,35 @@ With examples/blank.txt, those become:
 In both files, blank lines and lines that begin with `#` are skipped, and capitals don't matter.
 A no-break space counts as a space.
 
+## Sheets
+    out/bitting --sheet examples/blank.txt examples/cards.txt
+
+With `--sheet`, each converted card is printed as a cutting sheet, with a blank line between sheets.
+This is the Workshop card's:
+
+    sheet: Workshop
+    gauged: tip to handle
+    rows: handle to tip, the reverse of the card
+    from handle  depth  code  card cut  measured
+    0.231        0.335  0     5         0.335
+    0.387        0.275  4     4         0.277
+    0.543        0.260  5     3         .260
+    0.699        0.290  3     2         0.289
+    0.855        0.320  1     1         0.321
+
+- `gauged:` is the card's direction.
+- There's a row for each cut, in the spacing's order, which is how the machine travels. `rows:`
+  gives that direction, and then `as on the card` or `the reverse of the card`. This is the only
+  output whose order may differ from the card's.
+- The first column is the distance, `from handle` or `from tip`, as the table spells it.
+- `depth` is always the table's measurement for the code, so a copy of a worn key is cut as new.
+- `card cut` numbers the cut as complaints do, from 1 at the end where the card starts.
+- `measured` is the card's own figure, as it's spelled there. A card of codes has no such column.
+
+A card that's refused gets no sheet, and complaints and exit codes are the same as without the
+option. A sheet isn't a card, and can't be read back as one. If the table has no spacing, `--sheet`
+says so and exits with 2, before the cards are read.
+
 ## Mistakes
 A card with a mistake isn't printed, but the others are. Messages go to standard error, and count
 cuts from 1 at the end where the card starts.
@@ -69,7 +110,7 @@ cuts from 1 at the end where the card starts.
 |-|-|
 | 0 | Every card was converted. |
 | 1 | A card was rejected, or there were no cards. |
-| 2 | The command line or the table is wrong, or a file can't be read. Nothing was converted. |
+| 2 | The command line or the table is wrong, `--sheet` has no spacing, or a file can't be read. Nothing was converted. |
 | 3 | The output couldn't be written in full. Any mistakes are still reported. |
 
 ## What's proved
@@ -84,17 +125,21 @@ These hold for any text in the two files.
 - If a file's lines end with LF or CR LF, in any mix, a line's number is its number in the file,
   even with byte-order marks and no-break spaces.
 - A table is accepted exactly when its lines are all right, none gives a value twice, it has a
-  tolerance, a maximum step and an entry, and its measurements all rise or all fall with the code.
-  It then has just the values that its lines give.
+  tolerance, a maximum step and an entry, its spacing and `cuts:` don't disagree, and its
+  measurements all rise or all fall with the code. It then has just the values that its lines give.
+- A spacing line is right only if it names an end and has one or more measurements, each greater
+  than the one before. The spacing has those distances, from that end.
 - A card is read exactly when it has a name, a direction and a line of cuts, and nothing more. It
   gets the direction that it states, and its cuts are that line's words, all of them and in order.
 - Otherwise the complaint points to the first line that's wrong. For a card that ends early, that's
-  its last line, and for a table that leaves something out, there's no line. For a table whose only
-  mistake is its order, it's the line of the lowest code that breaks the order.
+  its last line, and for a table that leaves something out, there's no line. After that, a spacing
+  that disagrees with `cuts:` is pointed to. For a table whose only mistake is its order, it's the
+  line of the lowest code that breaks the order.
 
 **Converting**
 - Nothing is converted by a table that's out of order.
-- If the table says how many cuts a key has, no card is printed with any other number.
+- If the table says how many cuts a key has, by `cuts:` or by its spacing, no card or sheet is
+  printed with any other number.
 - A code becomes exactly its measurement in the table, as the table spells it.
 - A measurement becomes a code only if it's within tolerance of that entry and of no other.
 - No converted card has neighboring codes that differ by more than the maximum step.
@@ -103,6 +148,17 @@ These hold for any text in the two files.
   wrong number comes first, and its complaint gives both numbers. The others name the cut, or both
   cuts of the step, and the end that they're counted from.
 - Codes that are converted and then converted back may be doubtful, but are never a different key.
+
+**Sheets**
+- If the table has a spacing, a card gets a sheet exactly when it would be converted without
+  `--sheet`, and with the same codes and depths. Otherwise it gets the same complaints.
+- On the printed sheet, each cut is at its true place on the blade. Two cards of one key get the
+  same distance, depth and code on each row, whichever ends they were gauged from.
+- A sheet has the card's name and direction, the rows' direction and whether that reverses the card,
+  the headings, and one row for each distance in the spacing's order. A row's words are the
+  distance, the table's depth, the code, the cut's number on the card and any measured figure.
+- Sheets are printed in place of cards exactly when `--sheet` is given. If the table then has no
+  spacing, the command complains and exits with 2, and the cards are neither read nor printed.
 
 **Printing**
 - A printed card has three lines: the name that was written, the direction that was written, and one
@@ -124,6 +180,8 @@ These hold for any text in the two files.
   separator.
 - The rest of each message's wording, such as the entries that a doubtful measurement is near, those
   that come before one that's out of order, and the notice that the output is incomplete.
+- How a sheet's columns line up, that no line ends with a space, and that a sheet can't be read as
+  a card.
 - That the printed text can be read as cards again. The round trip above is proved of the cards,
   and not of their text.
 
@@ -131,4 +189,5 @@ Nothing checks that the table's figures are the maker's.
 
 The proofs trust Stet's library to read and write the bytes, and to read a decimal number. The tests
 compare the whole command with an independent model, on tables that skip codes and list them in any
-order, and run 100,000 cards through it and back.
+order, with and without `--sheet`. They also run 100,000 cards through it and back, and print their
+sheets.
