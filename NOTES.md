@@ -1,7 +1,11 @@
 # Notes
 
 ## Open questions
-None.
+- If the table has a code 10, is `codes: 10` one cut or two? The ticket on stamped bittings says two,
+  1 and 0. But that line is also the only way to write, or print, a key whose one cut is code 10, so
+  splitting it would add a cut to that key, against rules 2, 3 and 6. For now, a lone word stays one
+  cut if it's a code in the table, and the table allows a key of one cut. Write `1 0` for the two
+  cuts. This never arises if the table's codes are all below 10, or it says a key has 2 cuts or more.
 
 ## Rules that must always hold
 1. A card that doesn't say which way it was gauged is never converted.
@@ -21,11 +25,13 @@ None.
     distance, whichever end it was gauged from.
 11. If my table has a spacing, a card gets a sheet exactly when it would be converted without
     `--sheet`, and with the same codes and depths.
+12. `codes: 35264` gets exactly the output, complaints and exit code that `codes: 3 5 2 6 4` gets,
+    with or without `--sheet`. The one exception is in the open question above.
 
 ## Other rules
-- A code is a whole number from 0, with no leading zero, so `00003` is refused and not read as one
-  cut. `35264` is one code and not five. A step is the difference in code, even if the table skips
-  some codes.
+- A code is a whole number from 0, with no leading zero. A step is the difference in code, even if
+  the table skips some codes.
+- A stamped bitting may be of any length. Its digits are ASCII's 0 to 9.
 - A measurement has no sign, exponent or unit. One that needs more than 9 decimal places, or is
   above about 9.2 billion, is refused and never rounded.
 - A measurement is printed as the table spells it.
