@@ -2,9 +2,10 @@
 //
 // The order is fixed so that a direction written above a card can't be taken for that of the card
 // before it.
+import ./blank { Blank }
 import ./card { Card, Cuts, Direction, Name }
 import ./fields { Field }
-import ./numbers
+import ./numbers { Code }
 import ./whitespace
 
 // A card's lines, before they've been checked.
@@ -26,9 +27,35 @@ spec fn states(field: Field, direction: Direction) -> Bool {
     })
 }
 
-// The field is a line of cuts, and its words are these cuts: all of them, and in this order.
-pub spec fn lists(field: Field, cuts: Cuts) -> Bool {
-  field.label.equals_no_case_ascii(cuts.label()) and field.value.word_list() == cuts.words()
+// The field is a line of codes that has just one word, which is all digits.
+spec fn is_run_of_digits(field: Field) -> Bool {
+  words = field.value.word_list()
+  field.label.equals_no_case_ascii("codes")
+    and words.size == 1
+    and every byte in words[0] { '0' <= byte <= '9' }
+}
+
+// The word is a code of the table, and the table allows a key of one cut.
+pub spec fn is_whole_key(blank: Blank, word: [u8]) -> Bool {
+  (blank.cut_count is none or blank.cut_count == 1)
+    and numbers.is_code(word)
+    and word.parse_digits(10) is some(code)
+    and blank.depths.has(code)
+}
+
+// How each of a line's cuts is spelled: as a digit of a stamped bitting, or else as a word.
+pub spec fn cut_words(blank: Blank, field: Field) -> List<List<u8>> {
+  words = field.value.word_list()
+  if is_run_of_digits(field) and not is_whole_key(blank, words[0]) {
+    words[0].map(digit => [digit])
+  } else {
+    words
+  }
+}
+
+// The field is a line of cuts, and gives these cuts: all of them, and in this order.
+pub spec fn lists(blank: Blank, field: Field, cuts: Cuts) -> Bool {
+  field.label.equals_no_case_ascii(cuts.label()) and cut_words(blank, field) == cuts.words()
 }
 
 spec fn begins_card(field: Field) -> Bool { field.label.equals_no_case_ascii("card") }
@@ -47,7 +74,7 @@ spec fn is_cuts_line(field: Field) -> Bool {
   words = field.value.words().list()
   words.size > 0
     and if field.label.equals_no_case_ascii("codes") {
-      every word in words { numbers.is_code(word) }
+      is_run_of_digits(field) or every word in words { numbers.is_code(word) }
     } else {
       field.label.equals_no_case_ascii("measurements")
         and every word in words { numbers.is_measurement(word) }
@@ -112,10 +139,25 @@ fn read_direction(field: Field) -> Direction {
   fail field.mistake("{expected_direction}, since a guess could produce a backward key")
 }
 
-fn read_cuts(field: Field) -> Cuts {
+// Reads a lone word of digits as it's stamped on a key, with a cut for each digit. Returns none for
+// any other words.
+fn read_stamped(blank: Blank, words: [Str]) -> List<Code>? {
+  [word] = words else return none
+  if not word.bytes.all(byte => byte.is_digit()) { return none }
+
+  // A key whose only cut is code 10 is printed as "codes: 10", and mustn't come back as two cuts.
+  allows_one_cut = blank.cut_count is none or blank.cut_count == 1
+  if allows_one_cut and numbers.read_code(word) is some(code) and blank.depths.has(code) {
+    return none
+  }
+
+  word.bytes.map(digit => Code(digit - '0'))
+}
+
+fn read_cuts(blank: Blank, field: Field) -> Cuts {
   words = field.value.words().list()
   cuts: Cuts = if field.is_labeled("codes") {
-    :codes(words.map(word => field.code(word)))
+    :codes(read_stamped(blank, words) else words.map(word => field.code(word)))
   } else if field.is_labeled("measurements") {
     :measurements(words.map(word => field.measurement(word)))
   } else {
@@ -127,13 +169,13 @@ fn read_cuts(field: Field) -> Cuts {
 }
 
 // Fails with the card's first mistake.
-pub fn read(lines: CardLines) -> ReadCard {
+pub fn read(blank: Blank, lines: CardLines) -> ReadCard {
   // A direction is never guessed, and no other line of the card could contradict it.
   claim if succeeds { lines.size == 3 and states(lines[1], result.card.direction) }
 
   // The name and the cuts are those that were written.
   claim if succeeds {
-    result.card.name == lines[0].value and lists(lines[2], result.card.cuts)
+    result.card.name == lines[0].value and lists(blank, lines[2], result.card.cuts)
   }
 
   claim if succeeds { result.cuts_line == lines[2].line }
@@ -147,7 +189,7 @@ pub fn read(lines: CardLines) -> ReadCard {
   direction_field = lines.get(1) else fail lines[0].mistake("{expected_direction} after this line")
   direction = read_direction(direction_field)
   cuts_field = lines.get(2) else fail direction_field.mistake("{expected_cuts} after this line")
-  cuts = read_cuts(cuts_field)
+  cuts = read_cuts(blank, cuts_field)
   if lines.get(3) is some(extra) {
     fail extra.mistake("{expected_next_card}, so \"{name}\" is held back")
   }

@@ -1,16 +1,23 @@
 import ./fields
-import ./numbers { Code }
-import ./samples { measured }
+import ./blank { CutCount }
+import ./samples { measured, sample_blank }
 
 const no_direction = `expected "direction: handle to tip" or "direction: tip to handle", `
   + "since a guess could produce a backward key"
 
 const card_start = "card: A\ndirection: tip to handle\n"
 
+fn blank_with(codes: [Code], cut_count: CutCount? = none) -> Blank {
+  Blank {
+    ..sample_blank(cut_count: cut_count),
+    depths: Map.of(codes, code => (code, measured("1"))),
+  }
+}
+
 // Gives each card as it would be written, or else its mistake.
-fn outcomes(text: Str) -> List<Text> {
+fn outcomes(text: Str, blank: Blank = sample_blank()) -> List<Text> {
   split(fields.read(text)).map(lines => {
-    read(lines).card.text() catch mistake { "{mistake.line else 0}: {mistake.message}" }
+    read(blank, lines).card.text() catch mistake { "{mistake.line else 0}: {mistake.message}" }
   })
 }
 
@@ -39,7 +46,42 @@ test "a card that's written reads back the same" (
   codes = [first] + rest
   cuts = each(Cuts.codes(codes), Cuts.measurements(codes.map(code => measured("0.{code % 1000}"))))
   written = Card { name: "A", direction, cuts }
-  expect split(fields.read(written.text())).map(lines => read(lines).card) == [written]
+  blank = blank_with(codes, each(none, codes.size))
+  expect split(fields.read(written.text())).map(lines => read(blank, lines).card) == [written]
+}
+
+test "each digit of a lone word is a cut, however many there are" {
+  (stamped, spaced) = each(
+    ("35264", "3 5 2 6 4"),
+    ("00003", "0 0 0 0 3"),
+    ("00", "0 0"),
+    ("10", "1 0"),
+    ("0", "0"),
+    ("98765432109876543210", "9 8 7 6 5 4 3 2 1 0 9 8 7 6 5 4 3 2 1 0"),
+  )
+  expect outcomes(card_start + each("codes: {stamped}", "CODES:\t{stamped}\u{a0}"))
+    == [card_start + "codes: {spaced}\n"]
+}
+
+test "a lone word that isn't all digits is refused" {
+  word = each("3526A", "+35", "-35", "3.5", "3,5", "3_5", "3\u{2009}5", "\u{ff13}\u{ff15}")
+  expect outcomes(card_start + "codes: {word}")
+    == ["3: \"{word}\" isn't a code: write a whole number such as 3, with no leading zero"]
+}
+
+test "a lone word stays whole only if it could be a key of one cut" {
+  (word, cut_count, cuts) = each(
+    ("10", none, "10"),
+    ("10", 1, "10"),
+    ("10", 2, "1 0"),
+    ("10", 5, "1 0"),
+    ("11", none, "1 1"),
+    ("11", 1, "1 1"),
+    ("010", none, "0 1 0"),
+    ("01", 1, "0 1"),
+  )
+  expect outcomes(card_start + "codes: {word}", blank_with([0, 1, 10], cut_count))
+    == [card_start + "codes: {cuts}\n"]
 }
 
 test "a card without a clear direction is rejected" {

@@ -456,6 +456,143 @@ test "a sheet can't be read back as a card" with scenarios {
   })
 }
 
+const spaced_table = limit_lines + spacing_line + entry_lines
+const front_door_stamped = "card: Front door\ndirection: handle to tip\ncodes: 35264\n"
+
+test "a file may have cards with their codes stamped, and with them spaced" with scenarios {
+  cards = [front_door_stamped, front_door.replace("Front door", "Spare"), workshop].join("\n")
+  stdout = """
+    {front_door_measured}
+    card: Spare
+    direction: handle to tip
+    measurements: 0.290 0.260 0.305 0.245 0.275
+
+    card: Workshop
+    direction: tip to handle
+    codes: 1 3 5 4 0
+
+    """
+  expect_run(spaced_table, cards, CommandResult { stdout })
+}
+
+test "a stamped 0 is a cut, even at the front" with scenarios {
+  cards = """
+    card: Gate
+    direction: tip to handle
+    codes: 03523
+
+    card: Shed
+    direction: handle to tip
+    codes: 00003
+
+    card: Cabinet
+    direction: handle to tip
+    codes: 4
+
+    """
+  stdout = """
+    card: Gate
+    direction: tip to handle
+    measurements: 0.335 0.290 0.260 0.305 0.290
+
+    card: Shed
+    direction: handle to tip
+    measurements: 0.335 0.335 0.335 0.335 0.290
+
+    card: Cabinet
+    direction: handle to tip
+    measurements: 0.275
+
+    """
+  expect_run(limit_lines + entry_lines, cards, CommandResult { stdout })
+}
+
+test "a stamped card gets a sheet" with scenarios {
+  stdout = """
+    sheet: Workshop
+    gauged: tip to handle
+    rows: handle to tip, the reverse of the card
+    from handle  depth  code  card cut
+    0.231        0.335  0     5
+    0.387        0.275  4     4
+    0.543        0.260  5     3
+    0.699        0.290  3     2
+    0.855        0.320  1     1
+
+    """
+  cards = "card: Workshop\ndirection: tip to handle\ncodes: 13540\n"
+  expect_run(spaced_table, cards, CommandResult { stdout }, "--sheet")
+}
+
+test "a stamped card's digits are counted as its cuts" with scenarios {
+  cards = "card: Short\ndirection: handle to tip\ncodes: 3526\n\n" + front_door_stamped
+  expect_run(spaced_table, cards, CommandResult {
+    exit_code: 1,
+    stdout: front_door_measured,
+    stderr: "cards.txt:3: the card has 4 cuts, but the table says 5\n",
+  })
+}
+
+test "a stamped card gets the usual complaints about its steps and codes" with scenarios {
+  (cards, stderr) = each(
+    (
+      "card: Steep\ndirection: tip to handle\ncodes: 21644\n",
+      "cards.txt:3: cuts 2 and 3 from the tip have codes 1 and 6, a step of 5, but the maximum is 4\n",
+    ),
+    (
+      "card: Deep\ndirection: handle to tip\ncodes: 35294\n",
+      "cards.txt:3: cut 4 from the handle has code 9, which isn't in the table\n",
+    ),
+  )
+  expect_run(spaced_table, cards, CommandResult { exit_code: 1, stderr }, each("", "--sheet"))
+}
+
+test "several words, or a word with a letter in it, aren't a stamped bitting" with scenarios {
+  cards = """
+    card: Split
+    direction: handle to tip
+    codes: 35 264
+
+    card: Padded
+    direction: handle to tip
+    codes: 03 5
+
+    card: Lettered
+    direction: handle to tip
+    codes: 3526A
+
+    {front_door_stamped}
+    """
+  stderr = """
+    cards.txt:3: cut 1 from the handle has code 35, which isn't in the table
+    cards.txt:3: cut 2 from the handle has code 264, which isn't in the table
+    cards.txt:7: "03" isn't a code: write a whole number such as 3, with no leading zero
+    cards.txt:11: "3526A" isn't a code: write a whole number such as 3, with no leading zero
+
+    """
+  expected = CommandResult { exit_code: 1, stdout: front_door_measured, stderr }
+  expect_run(limit_lines + entry_lines, cards, expected)
+}
+
+test "measurements are never run together" with scenarios {
+  expect_run(
+    "tolerance: 2\nmax step: 4\ncode 1: 320\ncode 2: 305\ncode 3: 290\n",
+    "card: Cam lock\ndirection: handle to tip\nmeasurements: 320\n",
+    CommandResult { stdout: "card: Cam lock\ndirection: handle to tip\ncodes: 1\n" },
+  )
+}
+
+test "a key whose only cut is code 10 converts back to the same key" with scenarios {
+  table_text = limit_lines
+    + entry_lines
+    + "code 10: 0.185\n"
+    + each("", "cuts: 1\n", "spacing from tip: 0.2\n")
+  measured = "card: Cam lock\ndirection: handle to tip\nmeasurements: 0.185\n"
+  coded = "card: Cam lock\ndirection: handle to tip\ncodes: 10\n"
+  (cards, stdout) = each((measured, coded), (coded, measured))
+  expect_run(table_text, cards, CommandResult { stdout })
+}
+
 fn expect_as_modeled(blank: model.Table, samples: [model.Sample], wants_sheets: Bool = false) {
   expected = model.expected_run(blank, samples, wants_sheets)
   write_file("blank", blank.text())
@@ -489,10 +626,11 @@ test "matches the model on every card of three cuts" with scenarios {
   }
 
   starts_at_tip = each(true, false)
-  is_measured = each(true, false)
+  (is_measured, is_stamped) = each((true, false), (false, false), (false, true))
   samples = List.filled_by(1000, n => model.Sample {
     starts_at_tip,
     is_measured,
+    is_stamped,
     first: n / 100,
     rest: [n / 10 % 10, n % 10],
   })
@@ -512,7 +650,7 @@ test "matches the model on sheets, for each end of the spacing and of the card" 
   }
 
   starts_at_tip = each(true, false)
-  is_measured = each(true, false)
+  (is_measured, is_stamped) = each((true, false), (false, false), (false, true))
 
   // As measurements, these are exact, worn or doubtful. As codes, they're all three and one
   // unknown.
@@ -520,6 +658,7 @@ test "matches the model on sheets, for each end of the spacing and of the card" 
   samples = List.filled_by(4.pow(count), n => model.Sample {
     starts_at_tip,
     is_measured,
+    is_stamped,
     first: cuts[n % 4],
     rest: [cuts[n / 4 % 4], cuts[n / 16]][..count - 1],
   })

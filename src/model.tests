@@ -29,7 +29,14 @@ pub data Table {
   limits_at: (Small, Small, Small, Small) = (0, 1, 2, 3),
 }
 
-pub data Sample { starts_at_tip: Bool?, is_measured: Bool, first: Depth, rest: List<Depth> }
+// A card that's stamped has its codes run together.
+pub data Sample {
+  starts_at_tip: Bool?,
+  is_measured: Bool,
+  is_stamped: Bool = false,
+  first: Depth,
+  rest: List<Depth>,
+}
 
 pub data Run { input: Text, exit_code: u8, stdout: Text, stderr: Text }
 
@@ -113,6 +120,20 @@ fn Table.card_codes(self) -> List<Int> {
   var unknown = 0
   while codes.has(unknown) { unknown += 1 }
   codes + [unknown]
+}
+
+// The cuts that a line of codes stands for. A lone word has one for each digit, unless it's how a
+// key of one cut would be printed.
+fn Table.codes_on(self, line: Str) -> List<Int> {
+  count = @cut_count else @spacing?.count else 1
+  is_one_cut = count == 1 and @entries().any(entry => "{entry.code}" == line)
+  words: List<Text> = if line.contains(" ") or is_one_cut {
+    line.split(' ').map(word => "{word}")
+  } else {
+    line.char_list().map(digit => "{digit}")
+  }
+
+  words.map(word => word.to_int() else panic("it's a number"))
 }
 
 fn Table.fitting(self, is_measured: Bool, cut: Int) -> List<Entry> {
@@ -199,14 +220,16 @@ pub fn expected_run(blank: Table, samples: [Sample], wants_sheets: Bool) -> Run 
   codes = blank.card_codes()
   refusal = blank.complaint(wants_sheets)
   for at, sample in samples {
-    cuts = ([sample.first] + sample.rest).map(cut => if sample.is_measured {
+    drawn = ([sample.first] + sample.rest).map(cut => if sample.is_measured {
       Int(cut)
     } else {
       codes[cut % codes.size]
     })
 
-    words = cuts.map(cut => if sample.is_measured { inches(cut) } else { "{cut}" })
-    cuts_line = "{if sample.is_measured { "measurements" } else { "codes" }}: {words.join(" ")}\n"
+    words = drawn.map(cut => if sample.is_measured { inches(cut) } else { "{cut}" })
+    written = words.join(if sample.is_stamped and not sample.is_measured { "" } else { " " })
+    cuts = if sample.is_measured { drawn } else { blank.codes_on(written) }
+    cuts_line = "{if sample.is_measured { "measurements" } else { "codes" }}: {written}\n"
     place = "<stdin>:{3 * at + 3}"
     starts_at_tip = sample.starts_at_tip else {
       input += "card: {at}\n\n{cuts_line}"

@@ -85,7 +85,7 @@ fn judge(blank: Blank, lines: CardLines, form: Form) -> Verdict {
   }
 
   // Any other is printed as it was converted, or has each fault reported at its line of cuts.
-  claim if card_file.read(lines) returns read {
+  claim if card_file.read(blank, lines) returns read {
     match conversion.convert(blank, read.card) {
       :converted(output) => result is :printed(text) and match form {
         :card => output.is_printed_as(text)
@@ -108,7 +108,7 @@ fn judge(blank: Blank, lines: CardLines, form: Form) -> Verdict {
     }
   }
 
-  read = card_file.read(lines) catch mistake { return :rejected([mistake]) }
+  read = card_file.read(blank, lines) catch mistake { return :rejected([mistake]) }
   match conversion.convert(blank, read.card) {
     :converted(output) => :printed(match form {
       :card => output.text()

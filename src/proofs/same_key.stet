@@ -51,8 +51,8 @@ pub proof fn printed_key_is_the_written_key(blank: Blank, lines: CardLines) {
   }
 
   if judge(blank, lines, :card) is :printed(text) {
-    prove card_file.read(lines) returns _
-    if card_file.read(lines) returns read {
+    prove card_file.read(blank, lines) returns _
+    if card_file.read(blank, lines) returns read {
       if conversion.convert(blank, read.card) is :converted(output) {
         cuts_are_kept(blank, lines[2], read.card, output, text.line_list()[2])
       }
@@ -67,7 +67,7 @@ proof fn cuts_are_kept(
   output: Card,
   printed_line: [u8],
 ) {
-  require card_file.lists(written, input.cuts)
+  require card_file.lists(blank, written, input.cuts)
   require conversion.convert(blank, input) == :converted(output)
   require printed_line.word_list() == [output.cuts.label() + ":"] + output.cuts.words()
   claim has_the_same_cuts(blank, written, printed_line)

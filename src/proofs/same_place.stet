@@ -57,8 +57,8 @@ pub proof fn each_cut_is_at_its_place(blank: Blank, lines: CardLines) {
 
   if judge(blank, lines, :card) is :printed(card_text)
       and judge(blank, lines, :sheet) is :printed(sheet_text) {
-    prove card_file.read(lines) returns _
-    if card_file.read(lines) returns read and blank.spacing is some(spacing) {
+    prove card_file.read(blank, lines) returns _
+    if card_file.read(blank, lines) returns read and blank.spacing is some(spacing) {
       if conversion.convert(blank, read.card) is :converted(output) {
         spec codes = codes_of(read.card, output)
 
