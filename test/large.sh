@@ -54,6 +54,15 @@ code=0
 test "$code" = 1
 test "$(grep -c '^1         0.335  0     5$' sheets)" = 100000
 
+# The same cards with their codes run together, which makes the long one a word of 500,000 digits.
+sed '/^codes:/s/ //g' cards > stamped
+"$PROGRAM" blank stamped | "$PROGRAM" blank | cmp cards -
+code=0
+"$PROGRAM" --sheet spaced < stamped > stamped_sheets 2> stamped_complaints || code=$?
+test "$code" = 1
+cmp sheets stamped_sheets
+sed 's/^cards:/<stdin>:/' complaints | cmp - stamped_complaints
+
 # A long table whose lines are shuffled, and then the same with a slip at its highest code.
 awk 'BEGIN {
   print "tolerance: 0\nmax step: 9"
