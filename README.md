@@ -68,6 +68,27 @@ With examples/blank.txt, those become:
 In both files, blank lines and lines that begin with `#` are skipped, and capitals don't matter.
 A no-break space counts as a space.
 
+### Stamped bittings
+Codes may be run together, as they're stamped on a key:
+
+    card: Front door
+    direction: handle to tip
+    codes: 35264
+
+If a `codes:` line has just one word, and it's all digits, each digit is one cut, in the order
+written. This is the same card as one with `codes: 3 5 2 6 4`, and gets the same output, complaints
+and exit code, with or without `--sheet`. One file may have cards written both ways.
+
+- A 0 is a cut like any other, so `03523` and `00003` each have five cuts.
+- A line of several words has a code for each word, so `35 264` is two codes, and `03 5` is refused.
+  So is a word with anything but digits in it, such as `3526A`.
+- Measurements are never run together, and codes in the output always have spaces between them.
+
+If your table has codes above 9, write any card that uses them with spaces. Such a table also has
+the one exception: `codes: 10` stays one cut if the table has a code 10 and allows a key of one cut,
+since that's how such a key is printed. Write `1 0` for the two cuts. The same goes for any other
+code of several digits. There's no exception if `cuts:` or the spacing says 2 or more.
+
 ## Sheets
     out/bitting --sheet examples/blank.txt examples/cards.txt
 

@@ -27,6 +27,9 @@ const output_lost: u8 = 3
 //   direction: handle to tip    (or tip to handle)
 //   codes: 3 5 2                (or measurements: 0.290 0.260 0.305)
 //
+// Codes may be run together as they're stamped on a key, with one digit for each cut: "codes: 352".
+// But "codes: 10" is one cut if the table has a code 10 and allows a key of one cut.
+//
 // A cutting sheet has a row for each cut, in the spacing's order, even if that reverses the card.
 // A row gives the distance, the table's depth, the code, the cut's number on the card, and any
 // measurement that the card has. A sheet needs a spacing, and can't be read back as a card.

@@ -73,7 +73,7 @@ test "a missing file or operand is refused" with scenarios {
       == CommandResult { exit_code: 2, stderr: "bitting: \"x\": no such file or folder\n" }
     expect run_command("").exit_code == 2
     expect run_command("--help").stdout
-      .contains(each("direction: handle to tip", "spacing from tip:", "--sheet"))
+      .contains(each("direction: handle to tip", "spacing from tip:", "--sheet", "codes: 352"))
   })
 }
 
