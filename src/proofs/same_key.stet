@@ -22,20 +22,34 @@ spec fn can_be_cut(blank: Blank, code_words: [[u8]]) -> Bool {
   }
 }
 
+// A line of codes has one for each word. But a lone word of digits has one for each digit, unless
+// it's how the table's key of one cut is printed.
+spec fn written_codes(blank: Blank, written: Field) -> List<List<u8>> {
+  words = written.value.word_list()
+  if words.size != 1 or any byte in words[0] { not byte.is_digit() } { return words }
+  if (blank.cut_count else 1) == 1 and any code, _ in blank.depths { words[0] == decimal(code) } {
+    return words
+  }
+
+  words[0].map(digit => [digit])
+}
+
 // The printed line is a label of the other kind, and then each written cut converted in its place.
 spec fn has_the_same_cuts(blank: Blank, written: Field, printed_line: [u8]) -> Bool {
-  given = written.value.words().list()
   printed = printed_line.word_list()
-  printed.size == 1 + given.size
-    and if written.label.equals_no_case_ascii("codes") {
-      printed[0] == "measurements:"
-        and can_be_cut(blank, written.value.word_list())
-        and every at, word in given { is_entry_for(blank, word, printed[1 + at]) }
-    } else {
-      printed[0] == "codes:"
-        and can_be_cut(blank, printed[1..])
-        and every at, word in given { is_only_fit(blank, printed[1 + at], word) }
-    }
+  if written.label.equals_no_case_ascii("codes") {
+    given = written_codes(blank, written)
+    printed.size == 1 + given.size
+      and printed[0] == "measurements:"
+      and can_be_cut(blank, given)
+      and every at, word in given { is_entry_for(blank, word, printed[1 + at]) }
+  } else {
+    given = written.value.words().list()
+    printed.size == 1 + given.size
+      and printed[0] == "codes:"
+      and can_be_cut(blank, printed[1..])
+      and every at, word in given { is_only_fit(blank, printed[1 + at], word) }
+  }
 }
 
 pub proof fn printed_key_is_the_written_key(blank: Blank, lines: CardLines) {
@@ -72,10 +86,11 @@ proof fn cuts_are_kept(
   require printed_line.word_list() == [output.cuts.label() + ":"] + output.cuts.words()
   claim has_the_same_cuts(blank, written, printed_line)
 
-  spec given = written.value.words().list()
+  spec given = written_codes(blank, written)
   spec printed = printed_line.word_list()
   if input.cuts is :codes(codes) and output.cuts is :measurements(measurements) {
-    prove can_be_cut(blank, written.value.word_list())
+    codes_are_as_written(blank, written)
+    prove can_be_cut(blank, given)
     prove every at, word in given {
       word == decimal(codes[at]) and printed[1 + at] == measurements[at].written
     }
@@ -84,4 +99,11 @@ proof fn cuts_are_kept(
   } else if input.cuts is :measurements(measurements) and output.cuts is :codes(codes) {
     prove can_be_cut(blank, printed[1..])
   }
+}
+
+proof fn codes_are_as_written(blank: Blank, written: Field) {
+  require written.label.equals_no_case_ascii("codes")
+  claim card_file.cut_words(blank, written) == written_codes(blank, written)
+
+  if written.value.word_list() is [word] { one_decimal(word) }
 }

@@ -11,9 +11,9 @@ pub proof fn same_cards_are_refused(blank: Blank, lines: CardLines) {
   claim complaints_in(judge(blank, lines, :sheet)) == complaints_in(judge(blank, lines, :card))
 }
 
-// The words of a line of codes, if that's what was written, or else of the one that's printed.
-spec fn code_words(written: Field, card_text: [u8]) -> List<List<u8>> {
-  if written.label.equals_no_case_ascii("codes") { return written.value.word_list() }
+// The codes that were written, if the card has codes, or else those that are printed.
+spec fn code_words(blank: Blank, written: Field, card_text: [u8]) -> List<List<u8>> {
+  if written.label.equals_no_case_ascii("codes") { return written_codes(blank, written) }
   line = card_text.line_list().get(2) else return []
   words = line.word_list()
   if words.is_empty() { [] } else { words[1..] }
@@ -42,9 +42,9 @@ spec fn is_laid_out(blank: Blank, key: [[u8]], sheet_text: [u8]) -> Bool {
 }
 
 // The codes that a card has without --sheet, as they lie along the blade from its handle.
-spec fn key_from_handle(lines: CardLines, card_text: [u8]) -> List<List<u8>> {
+spec fn key_from_handle(blank: Blank, lines: CardLines, card_text: [u8]) -> List<List<u8>> {
   if lines.size < 3 { return [] }
-  codes = code_words(lines[2], card_text)
+  codes = code_words(blank, lines[2], card_text)
   if lines[1].value.equals_no_case_ascii("handle to tip") { codes } else { codes.reversed() }
 }
 
@@ -52,7 +52,7 @@ pub proof fn each_cut_is_at_its_place(blank: Blank, lines: CardLines) {
   require blank.spacing is not none
   claim if judge(blank, lines, :card) is :printed(card_text)
       and judge(blank, lines, :sheet) is :printed(sheet_text) {
-    is_laid_out(blank, key_from_handle(lines, card_text), sheet_text)
+    is_laid_out(blank, key_from_handle(blank, lines, card_text), sheet_text)
   }
 
   if judge(blank, lines, :card) is :printed(card_text)
@@ -63,7 +63,8 @@ pub proof fn each_cut_is_at_its_place(blank: Blank, lines: CardLines) {
         spec codes = codes_of(read.card, output)
 
         // The sheet is made from the codes that are written or printed, and the stated direction.
-        prove code_words(lines[2], card_text) == codes.map(code => decimal(code))
+        if read.card.cuts is :codes(_) { codes_are_as_written(blank, lines[2]) }
+        prove code_words(blank, lines[2], card_text) == codes.map(code => decimal(code))
         prove lines[1].value.equals_no_case_ascii("handle to tip")
           == (read.card.direction is :handle_to_tip)
         rows_are_laid_out(
@@ -71,7 +72,7 @@ pub proof fn each_cut_is_at_its_place(blank: Blank, lines: CardLines) {
           spacing,
           read.card,
           codes,
-          key_from_handle(lines, card_text),
+          key_from_handle(blank, lines, card_text),
           sheet_text,
         )
       }
@@ -102,7 +103,7 @@ pub proof fn either_end_gives_the_same_cuts(blank: Blank, one: CardLines, other:
   require blank.spacing is not none
   claim if judge(blank, one, :card) is :printed(one_card)
       and judge(blank, other, :card) is :printed(other_card)
-      and key_from_handle(one, one_card) == key_from_handle(other, other_card)
+      and key_from_handle(blank, one, one_card) == key_from_handle(blank, other, other_card)
       and judge(blank, one, :sheet) is :printed(one_sheet)
       and judge(blank, other, :sheet) is :printed(other_sheet) {
     have_the_same_cuts(one_sheet, other_sheet)
