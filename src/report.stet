@@ -7,7 +7,7 @@ import ./fields { Field, Mistake }
 import ./numbers { Code, Length, Measurement }
 import ./sheet
 
-part proofs/same_key, proofs/same_place
+part proofs/same_key, proofs/same_place, proofs/stamped
 
 // The cards that were converted, and what was wrong with the rest, both in the file's order.
 pub data Report { output: Text, mistakes: List<Mistake> }
