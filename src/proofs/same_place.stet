@@ -61,9 +61,9 @@ pub proof fn each_cut_is_at_its_place(blank: Blank, lines: CardLines) {
     if card_file.read(blank, lines) returns read and blank.spacing is some(spacing) {
       if conversion.convert(blank, read.card) is :converted(output) {
         spec codes = codes_of(read.card, output)
+        if read.card.cuts is :codes(_) { codes_are_as_written(blank, lines[2]) }
 
         // The sheet is made from the codes that are written or printed, and the stated direction.
-        if read.card.cuts is :codes(_) { codes_are_as_written(blank, lines[2]) }
         prove code_words(blank, lines[2], card_text) == codes.map(code => decimal(code))
         prove lines[1].value.equals_no_case_ascii("handle to tip")
           == (read.card.direction is :handle_to_tip)
