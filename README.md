@@ -151,7 +151,9 @@ These hold for any text in the two files.
 - A spacing line is right only if it names an end and has one or more measurements, each greater
   than the one before. The spacing has those distances, from that end.
 - A card is read exactly when it has a name, a direction and a line of cuts, and nothing more. It
-  gets the direction that it states, and its cuts are that line's words, all of them and in order.
+  gets the direction that it states, and its cuts are that line's words, or a stamped bitting's
+  digits, all of them and in order. A lone word of digits on a `codes:` line is a stamped bitting,
+  unless it's a code in the table and the table allows a key of one cut.
 - Otherwise the complaint points to the first line that's wrong. For a card that ends early, that's
   its last line, and for a table that leaves something out, there's no line. After that, a spacing
   that disagrees with `cuts:` is pointed to. For a table whose only mistake is its order, it's the
@@ -169,6 +171,9 @@ These hold for any text in the two files.
   wrong number comes first, and its complaint gives both numbers. The others name the cut, or both
   cuts of the step, and the end that they're counted from.
 - Codes that are converted and then converted back may be doubtful, but are never a different key.
+- A printed line of codes is never read by the same table as other cuts, even if it's `codes: 10`.
+- A card with a stamped bitting gets exactly the card, sheet or complaints that it would get with
+  spaces between its digits.
 
 **Sheets**
 - If the table has a spacing, a card gets a sheet exactly when it would be converted without
@@ -203,12 +208,12 @@ These hold for any text in the two files.
   that come before one that's out of order, and the notice that the output is incomplete.
 - How a sheet's columns line up, that no line ends with a space, and that a sheet can't be read as
   a card.
-- That the printed text can be read as cards again. The round trip above is proved of the cards,
-  and not of their text.
+- That the printed text can be read as cards again. The round trip above is proved of the cards and
+  of a line of codes, and not of the whole text.
 
 Nothing checks that the table's figures are the maker's.
 
 The proofs trust Stet's library to read and write the bytes, and to read a decimal number. The tests
 compare the whole command with an independent model, on tables that skip codes and list them in any
-order, with and without `--sheet`. They also run 100,000 cards through it and back, and print their
-sheets.
+order, with codes spaced and stamped, and with and without `--sheet`. They also run 100,000 cards
+through it and back, and print their sheets.
