@@ -140,11 +140,12 @@ These hold for any text in the two files.
 **Reading**
 - The file given as TABLE is read in full as the table, and CARDS, or else standard input, as the
   cards. A mistake in the table is shown.
-- Each line that isn't blank or a comment is read once, with its own number and its words in order.
-  No line, and so no comment, runs on past a CR or an LF. A no-break space is read as a space.
-  Each `card:` line begins a card, which has all the lines up to the next.
-- If a file's lines end with LF or CR LF, in any mix, a line's number is its number in the file,
-  even with byte-order marks and no-break spaces.
+- If a file's lines end with LF or CR LF, in any mix, each line that isn't blank or a comment is
+  read once, with its number in the file and its words in order. No comment hides the next line.
+  Other line endings are only tested.
+- A no-break space is read as a space.
+- Each `card:` line begins a card, which has all the lines up to the next. So a card whose `card:`
+  is mistyped counts as part of the one before, and may get no complaint of its own.
 - A table is accepted exactly when its lines are all right, none gives a value twice, it has a
   tolerance, a maximum step and an entry, its spacing and `cuts:` don't disagree, and its
   measurements all rise or all fall with the code. It then has just the values that its lines give.
@@ -152,12 +153,16 @@ These hold for any text in the two files.
   than the one before. The spacing has those distances, from that end.
 - A card is read exactly when it has a name, a direction and a line of cuts, and nothing more. It
   gets the direction that it states, and its cuts are that line's words, or a stamped bitting's
-  digits, all of them and in order. A lone word of digits on a `codes:` line is a stamped bitting,
-  unless it's a code in the table and the table allows a key of one cut.
-- Otherwise the complaint points to the first line that's wrong. For a card that ends early, that's
-  its last line, and for a table that leaves something out, there's no line. After that, a spacing
-  that disagrees with `cuts:` is pointed to. For a table whose only mistake is its order, it's the
-  line of the lowest code that breaks the order.
+  digits, all of them and in order.
+- A lone word of digits on a `codes:` line is a stamped bitting, unless it's a code in the table and
+  the table allows a key of one cut.
+- If a card can't be read, the complaint points to its first wrong line, or to its last line if it
+  ends early.
+- If a table is refused, the complaint is about the first of these that applies:
+  1. A line is wrong. It points to the first such line.
+  2. Something is left out. It gives no line.
+  3. The spacing disagrees with `cuts:`. It points to the spacing.
+  4. The measurements are out of order. It points to the lowest code that breaks the order.
 
 **Converting**
 - Nothing is converted by a table that's out of order.
@@ -173,7 +178,7 @@ These hold for any text in the two files.
 - Codes that are converted and then converted back may be doubtful, but are never a different key.
 - A printed line of codes is never read by the same table as other cuts, even if it's `codes: 10`.
 - A card with a stamped bitting gets exactly the card, sheet or complaints that it would get with
-  spaces between its digits.
+  spaces between its digits. That leaves out `codes: 10` where it's read as one cut.
 
 **Sheets**
 - If the table has a spacing, a card gets a sheet exactly when it would be converted without
@@ -203,7 +208,7 @@ These hold for any text in the two files.
 - That TABLE comes before CARDS on the command line, the file name in a complaint, and the text
   of `--help`.
 - How a file is divided into lines and numbered, if it has a lone CR, or Unicode's line or paragraph
-  separator.
+  separator. That includes where a comment ends in such a file.
 - The rest of each message's wording, such as the entries that a doubtful measurement is near, those
   that come before one that's out of order, and the notice that the output is incomplete.
 - How a sheet's columns line up, that no line ends with a space, and that a sheet can't be read as
