@@ -593,6 +593,57 @@ test "a key whose only cut is code 10 converts back to the same key" with scenar
   expect_run(table_text, cards, CommandResult { stdout })
 }
 
+const up_to_code_9 = entry_lines + "code 7: 0.230\ncode 8: 0.215\ncode 9: 0.200\n"
+
+const up_to_code_12 = "tolerance: 0.002\nmax step: 7\n"
+  + up_to_code_9
+  + "code 10: 0.185\ncode 11: 0.170\ncode 12: 0.155\n"
+
+test "a stamped bitting that may have a code above 9 in it is refused" with scenarios {
+  cards = """
+    card: Desk
+    direction: handle to tip
+    codes: 31042
+    card: Safe
+    direction: handle to tip
+    codes: 101112
+    card: Desk spaced
+    direction: handle to tip
+    codes: 3 10 4 2
+    {front_door_stamped}card: Cam
+    direction: handle to tip
+    codes: 12
+
+    """
+  stdout = """
+    card: Desk spaced
+    direction: handle to tip
+    measurements: 0.290 0.185 0.275 0.305
+
+    {front_door_measured}
+    card: Cam
+    direction: handle to tip
+    measurements: 0.155
+
+    """
+  stderr = """
+    cards.txt:3: "31042" may have a code above 9 in it: write the codes with spaces
+    cards.txt:6: "101112" may have a code above 9 in it: write the codes with spaces
+
+    """
+  expect_run(up_to_code_12, cards, CommandResult { exit_code: 1, stdout, stderr })
+}
+
+test "a table that says how many cuts a key has settles a stamped bitting" with scenarios {
+  expect_run(
+    up_to_code_12 + each("cuts: 5\n", spacing_line),
+    "card: Desk\ndirection: handle to tip\ncodes: 31042\n",
+    CommandResult {
+      stdout: "card: Desk\ndirection: handle to tip\nmeasurements: 0.290 0.320 0.335 0.275 0.305\n",
+    },
+  )
+}
+
 fn expect_as_modeled(blank: model.Table, samples: [model.Sample], wants_sheets: Bool = false) {
   expected = model.expected_run(blank, samples, wants_sheets)
   write_file("blank", blank.text())
