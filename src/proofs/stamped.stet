@@ -36,3 +36,21 @@ pub proof fn printed_codes_are_read_as_printed(blank: Blank, measured: Card, aga
     read.card.cuts == printed.cuts
   }
 }
+
+spec fn run_together(key: [Code]) -> List<u8> { key.flat_map(code => decimal(code)) }
+
+// The harm that must never happen: a key whose codes are run together, and are then converted as a
+// different key. A word that's a code of the table is left out, since that's how one cut is
+// printed.
+pub proof fn run_together_is_never_another_key(blank: Blank, key: [Code], lines: CardLines) {
+  require every code in key { blank.depths.has(code) }
+  require blank.cut_count is none or blank.cut_count == key.size
+  require lines.size >= 3 and lines[2].label.equals_no_case_ascii("codes")
+  require lines[2].value.word_list() == [run_together(key)]
+  require blank.cut_count is not none
+    or every code, _ in blank.depths { run_together(key) != decimal(code) }
+  claim if card_file.read(blank, lines) returns read
+      and conversion.convert(blank, read.card) is :converted(_) {
+    read.card.cuts is :codes(codes) and codes == key
+  }
+}
