@@ -1,11 +1,7 @@
 # Notes
 
 ## Open questions
-- If the table has a code 10, is `codes: 10` one cut or two? The ticket on stamped bittings says two,
-  1 and 0. But that line is also the only way to write, or print, a key whose one cut is code 10, so
-  splitting it would add a cut to that key, against rules 2, 3 and 6. For now, a lone word stays one
-  cut if it's a code in the table, and the table allows a key of one cut. Write `1 0` for the two
-  cuts. This never arises if the table's codes are all below 10, or it says a key has 2 cuts or more.
+None.
 
 ## Rules that must always hold
 1. A card that doesn't say which way it was gauged is never converted.
@@ -26,7 +22,10 @@
 11. If my table has a spacing, a card gets a sheet exactly when it would be converted without
     `--sheet`, and with the same codes and depths.
 12. `codes: 35264` gets exactly the output, complaints and exit code that `codes: 3 5 2 6 4` gets,
-    with or without `--sheet`. The one exception is in the open question above.
+    with or without `--sheet`. There are two exceptions. A word that's a code in the table is one
+    cut, if the table allows a key of one cut. Any other word with one of the table's codes above 9
+    in it is refused, if the table doesn't say how many cuts a key has.
+13. Running a good key's codes together never gives another key, unless the whole word is a code.
 
 ## Other rules
 - A code is a whole number from 0, with no leading zero. A step is the difference in code, even if

@@ -84,10 +84,14 @@ and exit code, with or without `--sheet`. One file may have cards written both w
   So is a word with anything but digits in it, such as `3526A`.
 - Measurements are never run together, and codes in the output always have spaces between them.
 
-If your table has codes above 9, write any card that uses them with spaces. Such a table also has
-the one exception: `codes: 10` stays one cut if the table has a code 10 and allows a key of one cut,
-since that's how such a key is printed. Write `1 0` for the two cuts. The same goes for any other
-code of several digits. There's no exception if `cuts:` or the spacing says 2 or more.
+If your table has codes above 9, write any card that uses them with spaces. Such a table has two
+exceptions, unless `cuts:` or the spacing says 2 or more:
+
+- `codes: 10` stays one cut if the table has a code 10, since that's how such a key is printed.
+  Write `1 0` for the two cuts. The same goes for any other code of several digits.
+- If the table doesn't say how many cuts a key has, any other lone word with one of its codes above
+  9 in it is refused, as a syntax mistake. With a code 10, `31042` could be `3 10 4 2`, but `35264`
+  still converts.
 
 ## Sheets
     out/bitting --sheet examples/blank.txt examples/cards.txt
@@ -155,7 +159,8 @@ These hold for any text in the two files.
   gets the direction that it states, and its cuts are that line's words, or a stamped bitting's
   digits, all of them and in order.
 - A lone word of digits on a `codes:` line is a stamped bitting, unless it's a code in the table and
-  the table allows a key of one cut.
+  the table allows a key of one cut. A stamped bitting is a wrong line exactly when it has one of
+  the table's codes above 9 in it, and the table doesn't say how many cuts a key has.
 - If a card can't be read, the complaint points to its first wrong line, or to its last line if it
   ends early.
 - If a table is refused, the complaint is about the first of these that applies:
@@ -178,7 +183,10 @@ These hold for any text in the two files.
 - Codes that are converted and then converted back may be doubtful, but are never a different key.
 - A printed line of codes is never read by the same table as other cuts, even if it's `codes: 10`.
 - A card with a stamped bitting gets exactly the card, sheet or complaints that it would get with
-  spaces between its digits. That leaves out `codes: 10` where it's read as one cut.
+  spaces between its digits. That leaves out `codes: 10` where it's read as one cut, and a word
+  that's refused because it may have a code above 9 in it.
+- If a key has the table's codes and number of cuts, running its codes together never converts
+  another key. That leaves out a word that's itself a code, in a table with no number of cuts.
 
 **Sheets**
 - If the table has a spacing, a card gets a sheet exactly when it would be converted without

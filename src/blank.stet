@@ -2,7 +2,7 @@
 import ./card { Direction }
 import ./numbers { Code, Length, Measurement }
 
-part proofs/order
+part proofs/order, proofs/long_codes
 
 pub type CutCount = Int where it >= 1
 
@@ -87,6 +87,40 @@ pub fn Blank.entries_text(self, codes: [Code]) -> Text {
   claim never panics
 
   codes.map(code => "code {code} ({@depths[code].written})").join(" and ")
+}
+
+// One of the table's codes above 9 is spelled somewhere in the word.
+pub spec fn Blank.has_long_code_in(self, word: [u8]) -> Bool {
+  any code, _ in @depths { code > 9 and word.contains(decimal(code)) }
+}
+
+// Looks up each run of the digits that could be a code, so a long table takes no longer.
+pub fn Blank.finds_long_code(self, digits: [u8]) -> Bool {
+  claim never panics
+  claim result == @has_long_code_in(digits)
+
+  // Most tables have no such code. This looks at 11 entries at most.
+  if @depths.all((code, _) => code <= 9) { return false }
+
+  for start, first in digits {
+    invariant every done in 0..start { has_no_code_from(self, digits, done) }
+
+    if first == '0' { continue }
+    for end in start + 2..=min(start + numbers.max_code_digits, digits.size) {
+      if digits[start..end].parse_digits(10) is some(code) and @depths.has(code) {
+        proof found_code_is_long(self, digits, start, end)
+        return true
+      }
+    }
+  }
+
+  prove every code, _ in @depths {
+    if code > 9 { not digits.contains(decimal(code)) }
+  } by {
+    long_code_is_looked_up(self, digits, code)
+  }
+
+  false
 }
 
 // The code is in the table, and the length is within tolerance of its entry.

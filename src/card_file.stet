@@ -43,6 +43,16 @@ pub spec fn is_whole_key(blank: Blank, word: [u8]) -> Bool {
     and blank.depths.has(code)
 }
 
+// The line is a stamped bitting that could be more than one key: it has one of the table's codes
+// above 9 in it, and there's no number of cuts to settle whether that's meant.
+pub spec fn is_ambiguous(blank: Blank, field: Field) -> Bool {
+  words = field.value.word_list()
+  is_run_of_digits(field)
+    and blank.cut_count is none
+    and not is_whole_key(blank, words[0])
+    and blank.has_long_code_in(words[0])
+}
+
 // How each of a line's cuts is spelled: as a digit of a stamped bitting, or else as a word.
 pub spec fn cut_words(blank: Blank, field: Field) -> List<List<u8>> {
   words = field.value.word_list()
@@ -83,10 +93,10 @@ spec fn is_cuts_line(field: Field) -> Bool {
 
 // The first line that's wrong, or the last line of a card that ends early. It's none if the card is
 // well formed.
-pub spec fn line_at_fault(lines: CardLines) -> Int? {
+pub spec fn line_at_fault(blank: Blank, lines: CardLines) -> Int? {
   if not is_name_line(lines[0]) or lines.size == 1 { return lines[0].line }
   if not is_direction_line(lines[1]) or lines.size == 2 { return lines[1].line }
-  if not is_cuts_line(lines[2]) { return lines[2].line }
+  if not is_cuts_line(lines[2]) or is_ambiguous(blank, lines[2]) { return lines[2].line }
   if lines.size > 3 { lines[3].line } else { none }
 }
 
@@ -140,8 +150,8 @@ fn read_direction(field: Field) -> Direction {
 }
 
 // Reads a lone word of digits as it's stamped on a key, with a cut for each digit. Returns none for
-// any other words.
-fn read_stamped(blank: Blank, words: [Str]) -> List<Code>? {
+// any other words, and fails if the word could be more than one key.
+fn read_stamped(blank: Blank, field: Field, words: [Str]) -> List<Code>? {
   [word] = words else return none
   if not word.bytes.all(byte => byte.is_digit()) { return none }
 
@@ -151,13 +161,18 @@ fn read_stamped(blank: Blank, words: [Str]) -> List<Code>? {
     return none
   }
 
+  // With a number of cuts, a key that has a code above 9 has too many digits, and is refused later.
+  if blank.cut_count is none and blank.finds_long_code(word) {
+    fail field.mistake("\"{word}\" may have a code above 9 in it: write the codes with spaces")
+  }
+
   word.bytes.map(digit => Code(digit - '0'))
 }
 
 fn read_cuts(blank: Blank, field: Field) -> Cuts {
   words = field.value.words().list()
   cuts: Cuts = if field.is_labeled("codes") {
-    :codes(read_stamped(blank, words) else words.map(word => field.code(word)))
+    :codes(read_stamped(blank, field, words) else words.map(word => field.code(word)))
   } else if field.is_labeled("measurements") {
     :measurements(words.map(word => field.measurement(word)))
   } else {
@@ -182,8 +197,8 @@ pub fn read(blank: Blank, lines: CardLines) -> ReadCard {
 
   // A well-formed card is always read, and the complaint about any other points to the right line.
   claim never panics
-  claim succeeds == (line_at_fault(lines) is none)
-  claim if fails mistake { mistake.line == line_at_fault(lines) }
+  claim succeeds == (line_at_fault(blank, lines) is none)
+  claim if fails mistake { mistake.line == line_at_fault(blank, lines) }
 
   name = read_name(lines[0])
   direction_field = lines.get(1) else fail lines[0].mistake("{expected_direction} after this line")

@@ -77,10 +77,23 @@ test "a lone word stays whole only if it could be a key of one cut" {
     ("10", 5, "1 0"),
     ("11", none, "1 1"),
     ("11", 1, "1 1"),
-    ("010", none, "0 1 0"),
+    ("010", 1, "0 1 0"),
     ("01", 1, "0 1"),
   )
   expect outcomes(card_start + "codes: {word}", blank_with([0, 1, 10], cut_count))
+    == [card_start + "codes: {cuts}\n"]
+}
+
+test "a code above 9 is found anywhere in a lone word, however long either is" {
+  code = each(10, 207, Int.max_value())
+  word = each("0{code}", "{code}0", "3{code}42", "9".repeat(30) + "{code}")
+  expect outcomes(card_start + "codes: {word}", blank_with([0, 1, code]))
+    == ["3: \"{word}\" may have a code above 9 in it: write the codes with spaces"]
+}
+
+test "part of a code above 9, or a code below 10 after a 0, is no reason to refuse a word" {
+  (word, cuts) = each(("120", "1 2 0"), ("007", "0 0 7"), ("2007", "2 0 0 7"))
+  expect outcomes(card_start + "codes: {word}", blank_with([0, 7, 207]))
     == [card_start + "codes: {cuts}\n"]
 }
 

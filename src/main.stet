@@ -28,7 +28,9 @@ const output_lost: u8 = 3
 //   codes: 3 5 2                (or measurements: 0.290 0.260 0.305)
 //
 // Codes may be run together as they're stamped on a key, with one digit for each cut: "codes: 352".
-// But "codes: 10" is one cut if the table has a code 10 and allows a key of one cut.
+// But "codes: 10" is one cut if the table has a code 10 and allows a key of one cut. Any other
+// such word with one of the table's codes above 9 in it is refused, unless the table says how many
+// cuts a key has.
 //
 // A cutting sheet has a row for each cut, in the spacing's order, even if that reverses the card.
 // A row gives the distance, the table's depth, the code, the cut's number on the card, and any

@@ -136,6 +136,16 @@ fn Table.codes_on(self, line: Str) -> List<Int> {
   words.map(word => word.to_int() else panic("it's a number"))
 }
 
+// With no number of cuts, a lone word that isn't a code mustn't have a code above 9 in it.
+fn Table.is_ambiguous(self, line: Str) -> Bool {
+  codes = @entries().map(entry => "{entry.code}")
+  @cut_count is none
+    and @spacing is none
+    and not line.contains(" ")
+    and not codes.has(line)
+    and codes.any(code => code.size > 1 and line.contains(code))
+}
+
 fn Table.fitting(self, is_measured: Bool, cut: Int) -> List<Entry> {
   @entries().filter(entry => {
     if is_measured { (entry.depth - cut).abs() <= @tolerance } else { entry.code == cut }
@@ -241,6 +251,11 @@ pub fn expected_run(blank: Table, samples: [Sample], wants_sheets: Bool) -> Run 
     heading = "card: {at}\ndirection: {way_from(starts_at_tip)}\n"
     input += heading + cuts_line
     if refusal is not none { continue }
+    if not sample.is_measured and blank.is_ambiguous(written) {
+      stderr += "{place}: \"{written}\" may have a code above 9 in it: write the codes with spaces\n"
+      continue
+    }
+
     (line, complaints) = judge(blank, sample.is_measured, cuts, end_name(starts_at_tip))
     if complaints.is_empty() {
       printed.push(

@@ -2,6 +2,8 @@
 
 pub type Code = Int where it >= 0
 
+pub const max_code_digits = 19  // The largest Int has this many.
+
 // Lengths are exact decimals, so a cut that's right at the edge of the tolerance is within it.
 pub type Length = Decimal(9)
 

@@ -80,7 +80,7 @@ fn judge(blank: Blank, lines: CardLines, form: Form) -> Verdict {
   claim if result is :rejected(mistakes) { mistakes.size > 0 }
 
   // A card that isn't well formed gets one complaint, at the line that's at fault.
-  claim if card_file.line_at_fault(lines) is some(line) {
+  claim if card_file.line_at_fault(blank, lines) is some(line) {
     result is :rejected([mistake]) and mistake.line == line
   }
 

@@ -11,7 +11,8 @@ spec fn is_run_together(stamped: Field, spaced: Field, digits: [u8]) -> Bool {
     and spaced.value.word_list() == digits.map(digit => [digit])
 }
 
-// A stamped card gets the same text, or the same complaints, as one with spaces between its digits.
+// A stamped card gets the same text, or the same complaints, as one with spaces between its digits,
+// unless it could be more than one key.
 pub proof fn stamped_card_is_the_spaced_card(
   blank: Blank,
   stamped: CardLines,
@@ -23,6 +24,7 @@ pub proof fn stamped_card_is_the_spaced_card(
   require stamped.size == spaced.size >= 3 and is_run_together(stamped[2], spaced[2], digits)
   require every at in 0..stamped.size { at == 2 or stamped[at] == spaced[at] }
   require digits.size == 1 or not card_file.is_whole_key(blank, digits)
+  require not card_file.is_ambiguous(blank, stamped[2])
   claim judge(blank, stamped, form) == judge(blank, spaced, form)
 }
 
@@ -52,5 +54,36 @@ pub proof fn run_together_is_never_another_key(blank: Blank, key: [Code], lines:
   claim if card_file.read(blank, lines) returns read
       and conversion.convert(blank, read.card) is :converted(_) {
     read.card.cuts is :codes(codes) and codes == key
+  }
+
+  digits_of_key(key)
+  if card_file.read(blank, lines) returns read and read.card.cuts is :codes(codes) {
+    prove if conversion.convert(blank, read.card) is :converted(_) {
+      read.card.cuts.words() == key.map(code => decimal(code))
+    }
+  }
+}
+
+// Codes below 10 give a digit each. Any other is there to be found, and makes the word longer.
+proof fn digits_of_key(key: [Code]) {
+  decreases key.size
+  claim every code in key { run_together(key).contains(decimal(code)) }
+  claim every digit in run_together(key) { digit.is_digit() }
+  claim if every code in key { code <= 9 } {
+    run_together(key).map(digit => [digit]) == key.map(code => decimal(code))
+  } else {
+    run_together(key).size > key.size
+  }
+
+  if key.last() is some(last) {
+    spec rest = key[..key.size - 1]
+    digits_of_key(rest)
+    prove run_together(key) == run_together(rest) + decimal(last)
+    prove appears_at(run_together(key), decimal(last), run_together(rest).size)
+    prove every code in rest { run_together(key).contains(decimal(code)) } by {
+      if run_together(rest).find_bytes(decimal(code)) is some(at) {
+        prove appears_at(run_together(key), decimal(code), at)
+      }
+    }
   }
 }
