@@ -644,6 +644,48 @@ test "a table that says how many cuts a key has settles a stamped bitting" with 
   )
 }
 
+const cut_short = "warning: the last line has no line ending, so check that it isn't cut short"
+
+test "cards that are cut short in their last line get a warning" with scenarios {
+  expect_run(
+    limit_lines + "cuts: 5\n" + up_to_code_9,
+    "card: Gate\ndirection: handle to tip\nmeasurements: 0.290 0.260 0.275 0.245 0.2",
+    CommandResult {
+      stdout: "card: Gate\ndirection: handle to tip\ncodes: 3 5 4 6 9\n",
+      stderr: "cards.txt:3: {cut_short}\n",
+    },
+  )
+}
+
+test "a table whose last line has no ending gets a warning, and is still used" with scenarios {
+  expect_run(five_cuts.trim_end(), front_door_stamped, CommandResult {
+    stdout: front_door_measured,
+    stderr: "table.txt:10: {cut_short}\n",
+  })
+}
+
+test "each file's warning comes once, before its complaints" with scenarios {
+  with_tool(() => {
+    write_file("blank", five_cuts.trim_end())
+    expect run_command("blank", input: "card:\n" + front_door.trim_end()) == CommandResult {
+      exit_code: 1,
+      stdout: front_door_measured,
+      stderr: "blank:10: {cut_short}\n<stdin>:4: {cut_short}\n<stdin>:1: the card has no name\n",
+    }
+
+    expect run_command("--sheet blank cards") == CommandResult {
+      exit_code: 2,
+      stderr: "blank:10: {cut_short}\nblank: the table has no spacing, which --sheet needs\n",
+    }
+
+    write_file("blank", "code 6: 1\n" + five_cuts.trim_end())
+    expect run_command("blank cards") == CommandResult {
+      exit_code: 2,
+      stderr: "blank:11: {cut_short}\nblank:11: code 6 is already in the table\n",
+    }
+  })
+}
+
 fn expect_as_modeled(blank: model.Table, samples: [model.Sample], wants_sheets: Bool = false) {
   expected = model.expected_run(blank, samples, wants_sheets)
   write_file("blank", blank.text())
