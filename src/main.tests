@@ -686,6 +686,27 @@ test "each file's warning comes once, before its complaints" with scenarios {
   })
 }
 
+test "wherever either file is cut, an unended line is never used without a warning" with scenarios {
+  ending = each("\n", "\r\n", "\r", "\u{2028}", "\u{2029}")
+  (name, written) = each(("blank", five_cuts), ("cards", front_door))
+  lines = ("\u{feff} # Note\n\u{a0}\n" + written + "\u{feff}\t# End\n").lines()
+  with_tool(() => {
+    var done = ""
+    for at, line in lines {
+      for size in 0..=line.char_count() {
+        last = line.first_chars(size)
+        write_file(name, done + last)
+        stderr = run_command("blank cards").stderr
+        is_used = last.chars.any(char => char is 'a'..='z') and not last.contains("#")
+        expect stderr.count("warning") == if is_used { 1 } else { 0 }
+        expect stderr.starts_with("{name}:{at + 1}: {cut_short}\n") == is_used
+      }
+
+      done += line + ending
+    }
+  })
+}
+
 fn expect_as_modeled(blank: model.Table, samples: [model.Sample], wants_sheets: Bool = false) {
   expected = model.expected_run(blank, samples, wants_sheets)
   write_file("blank", blank.text())
