@@ -131,6 +131,14 @@ cuts from 1 at the end where the card starts.
     examples/mistakes.txt:6: cut 1 from the handle is doubtful: 0.298 isn't within 0.002 of any table entry
     examples/mistakes.txt:6: cuts 2 and 3 from the handle have codes 1 and 6, a step of 5, but the maximum is 4
 
+A file that's cut short can give another key, as when 0.215 becomes 0.2. So if either file's last
+line has no line ending, and isn't blank or a comment, this comes before that file's complaints:
+
+    cards.txt:3: warning: the last line has no line ending, so check that it isn't cut short
+
+The warning changes neither the output nor the exit code. A file that's cut between lines gets no
+warning, and nor does one that's cut in a comment or a blank line.
+
 | Exit code | Meaning |
 |-|-|
 | 0 | Every card was converted. |
@@ -147,6 +155,8 @@ These hold for any text in the two files.
 - If a file's lines end with LF or CR LF, in any mix, each line that isn't blank or a comment is
   read once, with its number in the file and its words in order. No comment hides the next line.
   Other line endings are only tested.
+- With those endings, a line that's read gets a warning exactly when it's the last and has no
+  ending. The warning is given once, before the file is used.
 - A no-break space is read as a space.
 - Each `card:` line begins a card, which has all the lines up to the next. So a card whose `card:`
   is mistyped counts as part of the one before, and may get no complaint of its own.
@@ -216,7 +226,8 @@ These hold for any text in the two files.
 - That TABLE comes before CARDS on the command line, the file name in a complaint, and the text
   of `--help`.
 - How a file is divided into lines and numbered, if it has a lone CR, or Unicode's line or paragraph
-  separator. That includes where a comment ends in such a file.
+  separator. That includes where a comment ends in such a file, and whether its last line gets a
+  warning.
 - The rest of each message's wording, such as the entries that a doubtful measurement is near, those
   that come before one that's out of order, and the notice that the output is incomplete.
 - How a sheet's columns line up, that no line ends with a space, and that a sheet can't be read as

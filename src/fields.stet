@@ -74,7 +74,11 @@ fn normalized(text: Str) -> Text {
     }
   }
 
+  claim if has_usual_endings(text) { line_feeds(result) == line_feeds(text) }
+  claim not result.starts_with("\u{feff}")
+
   proof usual_endings_replaced(text)
+  proof replace_keeps_line_feeds(text, "\r\n", "\n")
   var plain: Text = text
   for done, ending in ["\r\n", "\u{2028}", "\u{2029}"] {
     invariant if every odd in ["\r", "\u{2028}", "\u{2029}"] { not text.contains(odd) } {
@@ -96,12 +100,16 @@ fn normalized(text: Str) -> Text {
   proof shown_text_keeps_lines(plain)
   proof no_break_spaces_replaced(plain)
   proof shown_content(utf8_chars(plain))
+  proof replace_keeps_line_feeds(plain, "\u{a0}", " ")
   plain = plain.replace("\u{a0}", " ")
 
   proof utf8_chars_replaced(plain, "\u{feff}", "", is_content)
   proof replace_lacks(plain, "\u{feff}", "", '\r')
+  proof replace_keeps_line_feeds(plain, "\u{feff}", "")
   plain.replace("\u{feff}", "")
 }
+
+fn is_blank_or_comment(line: Str) -> Bool { line.is_blank() or line.trim().starts_with("#") }
 
 // Leaves out blank lines and comments. A comment takes a whole line, so a name can be "Flat #4".
 pub fn read(text: Str) -> List<Field> {
@@ -122,7 +130,7 @@ pub fn read(text: Str) -> List<Field> {
 
   var fields = List<Field>()
   for at, line in normalized(text).lines() {
-    if line.is_blank() or line.trim().starts_with("#") { continue }
+    if is_blank_or_comment(line) { continue }
     (label, value) = if line.cut(':') is (before, some(after)) {
       (before, after)
     } else {
@@ -133,6 +141,26 @@ pub fn read(text: Str) -> List<Field> {
   }
 
   fields
+}
+
+// The number of the last line, if it has no ending and isn't blank or a comment.
+pub fn unended_line(text: Str) -> Int? {
+  // It's always a line that's read. With LF or CR LF endings, it's exactly the one that has
+  // neither.
+  claim if result is some(line) { read(text).map(field => field.line - 1).has(line - 1) }
+  claim if has_usual_endings(text) {
+    every field in read(text) {
+      (result == field.line) == (field.line == text.line_list().size and not text.ends_with("\n"))
+    }
+  }
+
+  if text.ends_with("\n") { return none }  // This spares most files a second reading.
+  plain = normalized(text)
+  proof lines_are_counted(text)
+  proof lines_are_counted(plain)
+  if plain.ends_with("\n") { return none }
+  lines = plain.lines()
+  if is_blank_or_comment(try lines.last()) { none } else { lines.size }
 }
 
 pub fn Field.is_labeled(self, label: Str) -> Bool { @label.equals_no_case_ascii(label) }

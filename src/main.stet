@@ -32,6 +32,9 @@ const output_lost: u8 = 3
 // such word with one of the table's codes above 9 in it is refused, unless the table says how many
 // cuts a key has.
 //
+// If a file's last line has no line ending, and isn't blank or a comment, it's still used, with a
+// warning that it may be cut short. A file that's cut between lines gets no warning.
+//
 // A cutting sheet has a row for each cut, in the spacing's order, even if that reverses the card.
 // A row gives the distance, the table's depth, the code, the cut's number on the card, and any
 // measurement that the card has. A sheet needs a spacing, and can't be read back as a card.
@@ -75,6 +78,17 @@ fn print_mistake(file_name: Str, mistake: Mistake) {
 
   place = if mistake.line is some(line) { "{file_name}:{line}" } else { "{file_name}" }
   io.print_error(printf.replace_control_chars("{place}: {mistake.message}"))
+}
+
+// A file that's cut short in a line may still be read, as another key. But many editors leave the
+// last line unended, so it isn't refused.
+fn warn_if_unended(file_name: Str, text: Str) {
+  claim print_mistake.calls.size == if fields.unended_line(text) is none { 0 } else { 1 }
+  claim before print_mistake(_, warning) { warning.line == fields.unended_line(text) }
+
+  line = fields.unended_line(text) else return
+  message = "warning: the last line has no line ending, so check that it isn't cut short"
+  print_mistake(file_name, Mistake { line, message })
 }
 
 // Returns 0, or else says that the text was lost and returns the exit code for that.
@@ -137,6 +151,11 @@ fn main() -> u8 {
       and identical(read, key_blank)
   }
 
+  // Each file gets any warning once, before it's used and so before its complaints.
+  claim before blank_file.read(text) { last warn_if_unended(_, text) returned _ }
+  claim before report.convert_cards(_, text, _) { last warn_if_unended(_, text) returned _ }
+  claim before warn_if_unended(_, _) { warn_if_unended.calls.size < read_text.calls.size }
+
   // Sheets are printed exactly when they're asked for.
   claim before report.convert_cards(_, _, form) {
     last cli.read<Options> returned given and (form is :sheet) == given.sheet
@@ -148,7 +167,10 @@ fn main() -> u8 {
 
   // Asking for sheets from a table with no spacing gets a complaint, and the cards aren't read.
   claim not lacks_spacing()
-    or (result == 2 and read_text.calls.size == 1 and deliver never called and print_mistake called)
+    or (result == 2
+      and read_text.calls.size == 1
+      and deliver never called
+      and any print_mistake(_, complaint) returned _ { complaint.line is none })
 
   // A file that can't be used makes the exit code 2. Only that or a wrong command line holds back
   // all of the cards.
@@ -178,6 +200,7 @@ fn main() -> u8 {
     return io.report(cannot_start, "bitting: {e}")
   }
 
+  warn_if_unended(options.blank.text(), table_text)
   key_blank = blank_file.read(table_text) catch mistake {
     print_mistake(options.blank.text(), mistake)
     return cannot_start
@@ -195,5 +218,7 @@ fn main() -> u8 {
     return io.report(cannot_start, "bitting: {e}")
   }
 
-  deliver(report.convert_cards(key_blank, cards_text, form), cards_file?.text() else "<stdin>")
+  cards_name = cards_file?.text() else "<stdin>"
+  warn_if_unended(cards_name, cards_text)
+  deliver(report.convert_cards(key_blank, cards_text, form), cards_name)
 }

@@ -118,8 +118,10 @@ test "files that each begin with a byte-order mark can be joined" with scenarios
 
 test "a message doesn't pass escape codes on to the terminal" with scenarios {
   with_tool(() => {
-    expect run_command("blank", input: "card: A\ndirection: tip to handle\ncodes: \u{1b}[8m").stderr
-      .starts_with("<stdin>:3: \"\u{fffd}[8m\" isn't a code")
+    expect run_command(
+      "blank",
+      input: "card: A\ndirection: tip to handle\ncodes: \u{1b}[8m\n",
+    ).stderr.starts_with("<stdin>:3: \"\u{fffd}[8m\" isn't a code")
   })
 }
 

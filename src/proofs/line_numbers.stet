@@ -133,3 +133,30 @@ proof fn either_ending_splits(before: [u8], rest: [u8], plain_rest: [u8]) {
     either_ending_splits(others, rest, plain_rest)
   }
 }
+
+spec fn line_feeds(text: [u8]) -> Int { text.count(byte => byte == '\n') }
+
+proof fn replace_keeps_line_feeds(text: [u8], part: [u8], replacement: [u8]) {
+  require line_feeds(part) == line_feeds(replacement), part.size > 0
+  decreases text.size
+  claim line_feeds(text.replace(part, replacement)) == line_feeds(text)
+
+  if text.find_bytes(part) is some(at) {
+    prove text == text[..at] + part + text[at + part.size..]
+    replace_keeps_line_feeds(text[at + part.size..], part, replacement)
+  }
+}
+
+// There's a line for each LF, and one more for anything after the last.
+proof fn lines_are_counted(text: [u8]) {
+  decreases text.size
+  claim text.line_list().size
+    == line_feeds(text) + if text.size == 0 or text.ends_with("\n") { 0 } else { 1 }
+
+  spec end = text.find_or_end('\n')
+  prove line_feeds(text[..end]) == 0
+  if end < text.size {
+    prove text == text[..end] + "\n" + text[end + 1..]
+    lines_are_counted(text[end + 1..])
+  }
+}
