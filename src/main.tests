@@ -709,6 +709,51 @@ test "wherever either file is cut, an unended line is never used without a warni
   })
 }
 
+fn no_comment(code_point: Str) -> Text { "({code_point} keeps this line from being a comment)" }
+
+test "a comment with a vertical tab in it doesn't hide a card" with scenarios {
+  hidden = "# old\ncard: Back door\ndirection: handle to tip\ncodes: 12345\n".replace("\n", "\u{b}")
+  expect_run(five_cuts, hidden + "\n" + front_door_stamped, CommandResult {
+    exit_code: 1,
+    stdout: front_door_measured,
+    stderr: "cards.txt:1: expected \"card: NAME\" to begin a card {no_comment("U+000B")}\n",
+  })
+}
+
+test "a comment with U+0085 in it doesn't hide a table's line" with scenarios {
+  stderr = `table.txt:3: expected "tolerance:", "max step:", "cuts:", "spacing from handle:", `
+    + `"spacing from tip:" or an entry such as "code 3: 0.290" `
+    + "{no_comment("U+0085")}\n"
+  expect_run(
+    limit_lines + "# five pins\u{85}cuts: 5\n" + entry_lines,
+    "card: Shed\ndirection: handle to tip\ncodes: 3 5 2\n",
+    CommandResult { exit_code: 2, stderr },
+  )
+}
+
+test "a comment with a form feed in it holds back the card that it's in or follows" with scenarios {
+  (at, complaint) = each(
+    (
+      1,
+      `expected "direction: handle to tip" or "direction: tip to handle", `
+        + "since a guess could produce a backward key",
+    ),
+    (2, `expected "codes:" or "measurements:"`),
+    (
+      3,
+      `expected "card: NAME", since a card ends with its one line of cuts, so "Workshop" is held back`,
+    ),
+  )
+
+  var lines = workshop.lines().map(line => "{line}\n")
+  lines.insert(at, each("#\u{c}\n", " # old\u{c}codes: 1\u{b}\n"))
+  expect_run(five_cuts, lines.join("") + front_door, CommandResult {
+    exit_code: 1,
+    stdout: front_door_measured,
+    stderr: "cards.txt:{at + 1}: {complaint} {no_comment("U+000C")}\n",
+  })
+}
+
 fn expect_as_modeled(blank: model.Table, samples: [model.Sample], wants_sheets: Bool = false) {
   expected = model.expected_run(blank, samples, wants_sheets)
   write_file("blank", blank.text())
