@@ -754,6 +754,37 @@ test "a comment with a form feed in it holds back the card that it's in or follo
   })
 }
 
+// Every way that Unicode has to begin a new line, whether or not this program takes it as one.
+const line_breaks: List<Text> = [
+  "\n",
+  "\r\n",
+  "\r",
+  "\u{b}",
+  "\u{c}",
+  "\u{85}",
+  "\u{2028}",
+  "\u{2029}",
+]
+
+test "no comment hides a card or a table's line while the command exits with 0" (note: Text)
+    with scenarios {
+  comment = each("#", " \u{c}\u{feff}# ")
+    + note.char_list().filter(char => char >= ' ').map(char => "{char}").join("")
+  with_tool(() => {
+    for line_break in line_breaks {
+      write_file("blank", five_cuts)
+      added = "{comment}\n{front_door}".replace("\n", line_break) + "\n"
+      for cards in [added + front_door, front_door + added] {
+        run = run_command("blank", input: cards)
+        expect run.exit_code != 0 or run.stdout == front_door_measured + "\n" + front_door_measured
+      }
+
+      write_file("blank", "{comment}{line_break}cuts: 4\n" + limit_lines + entry_lines)
+      expect run_command("blank", input: front_door).exit_code != 0
+    }
+  })
+}
+
 fn expect_as_modeled(blank: model.Table, samples: [model.Sample], wants_sheets: Bool = false) {
   expected = model.expected_run(blank, samples, wants_sheets)
   write_file("blank", blank.text())
