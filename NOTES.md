@@ -27,6 +27,7 @@ None.
     in it is refused, if the table doesn't say how many cuts a key has.
 13. Running a good key's codes together never gives another key, unless the whole word is a code.
 14. An unended last line is never used without a warning.
+15. No comment hides a card or a table's line while the command exits with 0.
 
 ## Other rules
 - A code is a whole number from 0, with no leading zero. A step is the difference in code, even if
@@ -53,6 +54,9 @@ None.
 - `#` begins a comment only at the start of a line. Comments aren't copied to the output.
 - A line ends with LF, CR LF, CR, or Unicode's line or paragraph separator, and a file may mix them.
   No other control character ends a line or a comment.
+- A vertical tab, form feed or U+0085 spoils a comment only after its `#`. Form feeds may come before
+  the `#`, and a line of nothing but those three is blank. Any other control character, or a byte
+  that isn't UTF-8, is part of the comment.
 - If the table is refused, the cards aren't read, so they get no warning about their last line.
 - A byte-order mark is dropped wherever it is, so files can be joined.
 - A no-break space (U+00A0) counts as a space everywhere in both files, and is printed as one in a

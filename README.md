@@ -68,6 +68,11 @@ With examples/blank.txt, those become:
 In both files, blank lines and lines that begin with `#` are skipped, and capitals don't matter.
 A no-break space counts as a space.
 
+A line isn't a comment if it has a vertical tab, a form feed or U+0085 anywhere after its `#`. Those
+don't end a line here, but they do in some programs, so the line could hide a card. It's a wrong line
+like any other: it refuses the table, or holds back the card that it's in or follows. A complaint at
+that line names the first such character, as in `U+000B`.
+
 ### Stamped bittings
 Codes may be run together, as they're stamped on a key:
 
@@ -153,7 +158,8 @@ These hold for any text in the two files.
 - The file given as TABLE is read in full as the table, and CARDS, or else standard input, as the
   cards. A mistake in the table is shown.
 - If a file's lines end with LF or CR LF, in any mix, each line that isn't blank or a comment is
-  read once, with its number in the file and its words in order. No comment hides the next line.
+  read once, with its number in the file and its words in order. No comment hides the next line,
+  and a line with a vertical tab, form feed or U+0085 after its `#` is never skipped as a comment.
   Other line endings are only tested.
 - With those endings, a line that's read gets a warning exactly when it's the last and has no
   ending. The warning is given once, before the file is used.
@@ -228,6 +234,8 @@ These hold for any text in the two files.
 - How a file is divided into lines and numbered, if it has a lone CR, or Unicode's line or paragraph
   separator. That includes where a comment ends in such a file, and whether its last line gets a
   warning.
+- That a `#` line that isn't skipped is always a wrong line, and that its complaint names the
+  character.
 - The rest of each message's wording, such as the entries that a doubtful measurement is near, those
   that come before one that's out of order, and the notice that the output is incomplete.
 - How a sheet's columns line up, that no line ends with a space, and that a sheet can't be read as

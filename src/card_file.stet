@@ -100,6 +100,11 @@ pub spec fn line_at_fault(blank: Blank, lines: CardLines) -> Int? {
   if lines.size > 3 { lines[3].line } else { none }
 }
 
+// The message is about a line after a card's cuts, and names the card that's held back for it.
+pub spec fn holds_back(message: [u8], name: [u8]) -> Bool {
+  message.starts_with(expected_next_card + ", so \"" + name + "\" is held back")
+}
+
 // Starts a new group at each "card:" line. Any lines before the first make a group of their own.
 pub fn split(lines: [Field]) -> List<CardLines> {
   // No line is lost, repeated or moved, and a group never runs into the next card.

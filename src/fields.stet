@@ -4,13 +4,20 @@ import ./whitespace
 
 part proofs/replacing, proofs/line_numbers
 
-// The label is empty if the line has no colon.
-pub data Field { line: Int, label: Text, value: Text }
+// The label is empty if the line has no colon. A line that looks like a comment is a field only if
+// it has a hidden break, and then its label is empty or begins with "#", so it's wrong anywhere.
+pub data Field { line: Int, label: Text, value: Text, hidden_break: Char? = none }
 
 // Something that's wrong with a file. It has no line only if it's about the file as a whole.
 pub data Mistake { line: Int?, message: Text }
 
-spec fn is_skipped(line: Str) -> Bool { line.is_blank() or line.trim().starts_with("#") }
+spec fn is_comment(line: Str) -> Bool {
+  rest = line.cut('#').1 else ""
+  line.trim().starts_with("#")
+    and every char in rest.chars { char is not '\u{b}' | '\u{c}' | '\u{85}' }
+}
+
+spec fn is_skipped(line: Str) -> Bool { line.is_blank() or is_comment(line) }
 
 // The text has the same words as what was written, in the same order, with one space between them.
 spec fn is_respaced(text: [u8], written: [u8]) -> Bool {
@@ -109,7 +116,21 @@ fn normalized(text: Str) -> Text {
   plain.replace("\u{feff}", "")
 }
 
-fn is_blank_or_comment(line: Str) -> Bool { line.is_blank() or line.trim().starts_with("#") }
+// The first vertical tab, form feed or U+0085 after a line's opening "#". They don't end a line
+// here, but some programs take them to, so what follows may be a card or a table's line.
+fn hidden_break_in(line: Str) -> Char? {
+  claim (result is not none) == (line.trim().starts_with("#") and not is_comment(line))
+
+  if not line.trim().starts_with("#") { return none }
+  rest = try line.cut('#').1
+  rest.char_list().first_where(char => char is '\u{b}' | '\u{c}' | '\u{85}')
+}
+
+fn is_blank_or_comment(line: Str) -> Bool {
+  claim result == is_skipped(line)
+
+  line.is_blank() or (line.trim().starts_with("#") and hidden_break_in(line) is none)
+}
 
 // Leaves out blank lines and comments. A comment takes a whole line, so a name can be "Flat #4".
 pub fn read(text: Str) -> List<Field> {
@@ -137,7 +158,12 @@ pub fn read(text: Str) -> List<Field> {
       ("", line)
     }
 
-    fields.push(Field { line: at + 1, label: single_spaced(label), value: single_spaced(value) })
+    fields.push(Field {
+      line: at + 1,
+      label: single_spaced(label),
+      value: single_spaced(value),
+      hidden_break: hidden_break_in(line),
+    })
   }
 
   fields
@@ -165,7 +191,16 @@ pub fn unended_line(text: Str) -> Int? {
 
 pub fn Field.is_labeled(self, label: Str) -> Bool { @label.equals_no_case_ascii(label) }
 
-pub fn Field.mistake(self, message: Str) -> Mistake { Mistake { line: @line, message } }
+// Names a character that can't be seen, as in "U+200E".
+pub fn code_point(char: Char) -> Text { "U+" + Int(char).hex(4).upper_ascii() }
+
+pub fn Field.mistake(self, message: Str) -> Mistake {
+  char = @hidden_break else return Mistake { line: @line, message }
+  Mistake {
+    line: @line,
+    message: "{message} ({code_point(char)} keeps this line from being a comment)",
+  }
+}
 
 // Reads a word of this field as a code.
 pub fn Field.code(self, word: Str) -> Code {

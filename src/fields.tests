@@ -69,3 +69,14 @@ test "any space may be a no-break space" (pieces: List<(Piece, Bool)>) {
     .join("")
   expect read(pasted) == read(typed)
 }
+
+test "only a break after a line's opening # keeps it from being a comment" {
+  char = each('\u{b}', '\u{c}', '\u{85}')
+  line = each("#{char}", "\u{c} # a: b{char}c\u{b}", "\u{feff}## {char} ")
+  expect read(line + "\n").map(field => field.hidden_break) == [some(char)]
+  expect unended_line(line) == 1
+  expect read("card: Flat #{char}4").map(field => field.hidden_break) == [none]
+
+  // U+00C5 ends with the same byte as U+0085.
+  expect read(each("{char}", "\u{c}# a", "# \u{c5} \u{1b}\t")).is_empty()
+}

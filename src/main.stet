@@ -32,6 +32,9 @@ const output_lost: u8 = 3
 // such word with one of the table's codes above 9 in it is refused, unless the table says how many
 // cuts a key has.
 //
+// In both files, a line that begins with # is a comment. But it's a mistake if it has a vertical
+// tab, a form feed or U+0085 after the #, since it could hide a card or a table's line.
+//
 // If a file's last line has no line ending, and isn't blank or a comment, it's still used, with a
 // warning that it may be cut short. A file that's cut between lines gets no warning.
 //

@@ -104,7 +104,7 @@ fn judge(blank: Blank, lines: CardLines, form: Form) -> Verdict {
   claim if result is :rejected(mistakes) {
     every mistake in mistakes {
       (any own in lines.first_items(3) { mistake.line == own.line })
-        or mistake.message.ends_with("\"" + lines[0].value + "\" is held back")
+        or card_file.holds_back(mistake.message, lines[0].value)
     }
   }
 
