@@ -785,6 +785,42 @@ test "no comment hides a card or a table's line while the command exits with 0" 
   })
 }
 
+const stray = `expected "card: NAME", since a card ends with its one line of cuts`
+
+test "a mistyped card is mentioned even if the one before it has a mistake" with scenarios {
+  cards = """
+    card: Shed
+    direction: handle to tip
+    codes: 3526A
+
+    crad: Back door
+    direction: handle to tip
+    codes: 12345
+
+    {front_door_stamped}
+    """
+  stderr = """
+    cards.txt:3: "3526A" isn't a code: write a whole number such as 3, with no leading zero
+    cards.txt:5: {stray}
+
+    """
+  expect_run(five_cuts, cards, CommandResult { exit_code: 1, stdout: front_door_measured, stderr })
+}
+
+test "each of several mistyped cards is mentioned once" with scenarios {
+  mistyped = workshop.replace("card", "crad")
+  stderr = """
+    cards.txt:1: expected "card: NAME" to begin a card
+    cards.txt:4: {stray}
+    cards.txt:10: {stray}, so "Front door" is held back
+    cards.txt:13: {stray}
+    cards.txt:16: {stray} {no_comment("U+000B")}
+
+    """
+  cards = mistyped + mistyped + front_door + mistyped + mistyped + "# old\u{b}\n"
+  expect_run(five_cuts, cards, CommandResult { exit_code: 1, stderr })
+}
+
 fn expect_as_modeled(blank: model.Table, samples: [model.Sample], wants_sheets: Bool = false) {
   expected = model.expected_run(blank, samples, wants_sheets)
   write_file("blank", blank.text())
