@@ -124,6 +124,21 @@ fn judge(blank: Blank, lines: CardLines, form: Form) -> Verdict {
   }
 }
 
+// The harm that must never happen: a card that's neither printed nor mentioned. Whatever comes
+// after a line of cuts may be another card, so it gets one complaint, whatever else is wrong.
+pub proof fn line_after_cuts_is_mentioned(blank: Blank, lines: CardLines, form: Form, at: Int) {
+  require can_print(blank, form)
+  require every later in 0..lines.size {
+    every earlier in 0..later { lines[earlier].line < lines[later].line }
+  }
+
+  require 1 <= at < lines.size
+  require lines[at - 1].label.equals_no_case_ascii("codes")
+    or lines[at - 1].label.equals_no_case_ascii("measurements")
+  claim judge(blank, lines, form) is :rejected(mistakes)
+    and mistakes.count(mistake => mistake.line == lines[at].line) == 1
+}
+
 spec fn printed_in(verdict: Verdict) -> List<Text> {
   if verdict is :printed(text) { [text] } else { [] }
 }

@@ -79,3 +79,34 @@ test "whatever its name, a printed card converts back to the same card" (start: 
     == there.output.replace("\nmeasurements: 0.320 0.290 0.305\n", "\ncodes: 1 3 2\n")
   expect there.output == "" or back.mistakes.is_empty()
 }
+
+table Line   | text: Str                  | is_cuts: Bool | is_skipped: Bool {
+  name       | "card: A"                  | false         | false
+  no_name    | "card:"                    | false         | false
+  direction  | "direction: tip to handle" | false         | false
+  codes      | "codes: 1 2"               | true          | false
+  steep      | "CODES: 15"                | true          | false
+  unreadable | "measurements: ?"          | true          | false
+  mistyped   | "crad: B"                  | false         | false
+  spoiled    | "# a\u{c}codes: 1"         | false         | false
+  comment    | "# codes: 1"               | false         | true
+  empty      | ""                         | false         | true
+}
+
+test "each line after a line of cuts begins a card or gets one complaint" (drawn: List<Line>) {
+  start: List<Line> = each([], [:name, :direction], [:name, :direction, :codes])
+  lines = start + drawn
+  report = convert_cards(sample_blank(), lines.map(line => "{line.text}\n").join(""), :card)
+  numbers = report.mistakes.filter_map(mistake => mistake.line)
+  expect numbers.is_sorted()
+
+  var is_after_cuts = false
+  for at, line in lines {
+    if line.is_skipped { continue }
+    if is_after_cuts and line is not :name | :no_name {
+      expect numbers.count(number => number == at + 1) == 1
+    }
+
+    is_after_cuts = line.is_cuts
+  }
+}
