@@ -136,6 +136,10 @@ cuts from 1 at the end where the card starts.
     examples/mistakes.txt:6: cut 1 from the handle is doubtful: 0.298 isn't within 0.002 of any table entry
     examples/mistakes.txt:6: cuts 2 and 3 from the handle have codes 1 and 6, a step of 5, but the maximum is 4
 
+Only a card's first syntax mistake is reported. But a line that comes straight after a `codes:` or
+`measurements:` line, and isn't a `card:` line, always gets one complaint, since it may begin a card
+whose `card:` is mistyped. Blank lines and comments between the two don't count.
+
 A file that's cut short can give another key, as when 0.215 becomes 0.2. So if either file's last
 line has no line ending, and isn't blank or a comment, this comes before that file's complaints:
 
@@ -165,7 +169,8 @@ These hold for any text in the two files.
   ending. The warning is given once, before the file is used.
 - A no-break space is read as a space.
 - Each `card:` line begins a card, which has all the lines up to the next. So a card whose `card:`
-  is mistyped counts as part of the one before, and may get no complaint of its own.
+  is mistyped counts as part of the one before. But any of a card's lines that comes straight after
+  a `codes:` or `measurements:` line gets exactly one complaint, whatever else is wrong.
 - A table is accepted exactly when its lines are all right, none gives a value twice, it has a
   tolerance, a maximum step and an entry, its spacing and `cuts:` don't disagree, and its
   measurements all rise or all fall with the code. It then has just the values that its lines give.
@@ -177,8 +182,8 @@ These hold for any text in the two files.
 - A lone word of digits on a `codes:` line is a stamped bitting, unless it's a code in the table and
   the table allows a key of one cut. A stamped bitting is a wrong line exactly when it has one of
   the table's codes above 9 in it, and the table doesn't say how many cuts a key has.
-- If a card can't be read, the complaint points to its first wrong line, or to its last line if it
-  ends early.
+- If a card can't be read, its first complaint points to its first wrong line, or to its last line
+  if it ends early. Any others are about the lines after a line of cuts, in the file's order.
 - If a table is refused, the complaint is about the first of these that applies:
   1. A line is wrong. It points to the first such line.
   2. Something is left out. It gives no line.
@@ -218,8 +223,8 @@ These hold for any text in the two files.
 **Printing**
 - A printed card has three lines: the name that was written, the direction that was written, and one
   converted cut for each written cut, in the same order.
-- A rejected card adds nothing to the output, and gets at least one complaint. Each is at one of
-  the card's first three lines, or else names the card. Every other card is printed once, in the
+- A rejected card adds nothing to the output, and gets at least one complaint. The first is at one
+  of the card's first three lines, or else names the card. Every other card is printed once, in the
   file's order.
 - Once both files are read and the table is accepted, the command prints those cards and nothing
   else on standard output, unless the write fails, and makes each complaint once, as `FILE:LINE`.

@@ -4,9 +4,11 @@
 // before it.
 import ./blank { Blank }
 import ./card { Card, Cuts, Direction, Name }
-import ./fields { Field }
+import ./fields { Field, Mistake }
 import ./numbers { Code }
 import ./whitespace
+
+part proofs/strays
 
 // A card's lines, before they've been checked.
 pub type CardLines = List<Field> where it.size > 0
@@ -215,4 +217,51 @@ pub fn read(blank: Blank, lines: CardLines) -> ReadCard {
   }
 
   ReadCard { card: Card { name, direction, cuts }, cuts_line: cuts_field.line }
+}
+
+// The line comes straight after a line of cuts, and isn't the one that has the first complaint.
+spec fn is_stray(lines: CardLines, at: Int, first: Mistake) -> Bool {
+  1 <= at < lines.size
+    and (lines[at - 1].label.equals_no_case_ascii("codes")
+      or lines[at - 1].label.equals_no_case_ascii("measurements"))
+    and lines[at].line != first.line
+}
+
+fn stray_mistake(field: Field) -> Mistake { field.mistake(expected_next_card) }
+
+spec fn strays_before(lines: CardLines, first: Mistake, end: Int) -> List<Mistake> {
+  range_list(1, end).filter(at => is_stray(lines, at, first)).map(at => stray_mistake(lines[at]))
+}
+
+// Gives a card's first mistake, and then one for each other line that comes after a line of cuts,
+// since it may begin a card whose "card:" is mistyped.
+pub fn with_strays(lines: CardLines, first: Mistake) -> List<Mistake> {
+  claim never panics
+  claim terminates
+  claim result == [first] + strays_before(lines, first, lines.size)
+  claim if are_numbered_in_order(lines) {
+    every at, field in lines {
+      result.count(mistake => mistake.line == field.line)
+        == if field.line == first.line or is_stray(lines, at, first) { 1 } else { 0 }
+    }
+  }
+
+  var mistakes: List<Mistake> = [first]
+  for at in 1..lines.size {
+    invariant if are_numbered_in_order(lines) {
+      every other, field in lines {
+        mistakes.count(mistake => mistake.line == field.line)
+          == if field.line == first.line or (other < at and is_stray(lines, other, first)) {
+            1
+          } else {
+            0
+          }
+      }
+    }
+
+    is_after_cuts = lines[at - 1].is_labeled("codes") or lines[at - 1].is_labeled("measurements")
+    if is_after_cuts and lines[at].line != first.line { mistakes.push(stray_mistake(lines[at])) }
+  }
+
+  mistakes
 }

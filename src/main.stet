@@ -27,6 +27,8 @@ const output_lost: u8 = 3
 //   direction: handle to tip    (or tip to handle)
 //   codes: 3 5 2                (or measurements: 0.290 0.260 0.305)
 //
+// After a card's cuts, a line that doesn't begin the next card always gets a complaint.
+//
 // Codes may be run together as they're stamped on a key, with one digit for each cut: "codes: 352".
 // But "codes: 10" is one cut if the table has a code 10 and allows a key of one cut. Any other
 // such word with one of the table's codes above 9 in it is refused, unless the table says how many

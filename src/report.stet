@@ -79,9 +79,13 @@ fn judge(blank: Blank, lines: CardLines, form: Form) -> Verdict {
   proved require can_print(blank, form)
   claim if result is :rejected(mistakes) { mistakes.size > 0 }
 
-  // A card that isn't well formed gets one complaint, at the line that's at fault.
+  // A card that isn't well formed gets a complaint at the line that's at fault, and then only those
+  // about stray lines.
   claim if card_file.line_at_fault(blank, lines) is some(line) {
-    result is :rejected([mistake]) and mistake.line == line
+    result is :rejected(mistakes)
+      and mistakes.size > 0
+      and mistakes[0].line == line
+      and mistakes == card_file.with_strays(lines, mistakes[0])
   }
 
   // Any other is printed as it was converted, or has each fault reported at its line of cuts.
@@ -100,15 +104,17 @@ fn judge(blank: Blank, lines: CardLines, form: Form) -> Verdict {
     }
   }
 
-  // No card goes missing unnoticed: each complaint is at one of its own three lines, or names it.
-  claim if result is :rejected(mistakes) {
-    every mistake in mistakes {
-      (any own in lines.first_items(3) { mistake.line == own.line })
-        or card_file.holds_back(mistake.message, lines[0].value)
-    }
+  // No card goes missing unnoticed: its first complaint is at one of its own three lines, or names
+  // it.
+  claim if result is :rejected([first, ..]) {
+    (any own in lines.first_items(3) { first.line == own.line })
+      or card_file.holds_back(first.message, lines[0].value)
   }
 
-  read = card_file.read(blank, lines) catch mistake { return :rejected([mistake]) }
+  read = card_file.read(blank, lines) catch mistake {
+    return :rejected(card_file.with_strays(lines, mistake))
+  }
+
   match conversion.convert(blank, read.card) {
     :converted(output) => :printed(match form {
       :card => output.text()
@@ -128,15 +134,14 @@ fn judge(blank: Blank, lines: CardLines, form: Form) -> Verdict {
 // after a line of cuts may be another card, so it gets one complaint, whatever else is wrong.
 pub proof fn line_after_cuts_is_mentioned(blank: Blank, lines: CardLines, form: Form, at: Int) {
   require can_print(blank, form)
-  require every later in 0..lines.size {
-    every earlier in 0..later { lines[earlier].line < lines[later].line }
-  }
-
+  require card_file.are_numbered_in_order(lines)
   require 1 <= at < lines.size
   require lines[at - 1].label.equals_no_case_ascii("codes")
     or lines[at - 1].label.equals_no_case_ascii("measurements")
   claim judge(blank, lines, form) is :rejected(mistakes)
     and mistakes.count(mistake => mistake.line == lines[at].line) == 1
+
+  prove card_file.line_at_fault(blank, lines) is not none
 }
 
 spec fn printed_in(verdict: Verdict) -> List<Text> {

@@ -4,6 +4,7 @@ part of report
 // The two lines differ only in that one has its digits run together, and the other has them apart.
 spec fn is_run_together(stamped: Field, spaced: Field, digits: [u8]) -> Bool {
   stamped.line == spaced.line
+    and stamped.hidden_break == spaced.hidden_break
     and stamped.label.equals_no_case_ascii("codes")
     and spaced.label.equals_no_case_ascii("codes")
     and (every digit in digits { digit.is_digit() })
@@ -26,6 +27,18 @@ pub proof fn stamped_card_is_the_spaced_card(
   require digits.size == 1 or not card_file.is_whole_key(blank, digits)
   require not card_file.is_ambiguous(blank, stamped[2])
   claim judge(blank, stamped, form) == judge(blank, spaced, form)
+
+  if card_file.read(blank, stamped) fails first {
+    card_file.strays_ignore_values(stamped, spaced, first, stamped.size)
+    prove card_file.read(blank, spaced) fails first
+  }
+
+  prove card_file.cut_words(blank, stamped[2]) == card_file.cut_words(blank, spaced[2])
+  prove card_file.line_at_fault(blank, stamped) == card_file.line_at_fault(blank, spaced)
+  if card_file.read(blank, stamped) returns one and card_file.read(blank, spaced) returns other {
+    prove one.card.cuts == other.card.cuts
+    prove identical(one, other)
+  }
 }
 
 // The harm that must never happen: codes that are printed, and are then read as a different key.
