@@ -821,6 +821,15 @@ test "each of several mistyped cards is mentioned once" with scenarios {
   expect_run(five_cuts, cards, CommandResult { exit_code: 1, stderr })
 }
 
+test "an invisible character in a name is named, with its place" with scenarios {
+  cards = front_door_stamped.replace("Front", "Front\u{200e}") + front_door_stamped
+  expect_run(five_cuts, cards, CommandResult {
+    exit_code: 1,
+    stdout: front_door_measured,
+    stderr: "cards.txt:1: the name has a control character, U+200E, at character 6, after \"Front\"\n",
+  })
+}
+
 fn expect_as_modeled(blank: model.Table, samples: [model.Sample], wants_sheets: Bool = false) {
   expected = model.expected_run(blank, samples, wants_sheets)
   write_file("blank", blank.text())
