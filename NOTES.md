@@ -53,7 +53,8 @@ None.
   complaint is at the stray line, and names the card that's held back, unless that card has a syntax
   mistake of its own.
 - A name can't be blank, hold control characters, or be anything but UTF-8. Runs of spaces in it
-  become one. Two cards may share a name.
+  become one, and count as one when a complaint gives a place in it. U+FFFD is refused like a byte
+  that isn't UTF-8. A name with both faults gets one complaint, about both. Two cards may share a name.
 - `#` begins a comment only at the start of a line. Comments aren't copied to the output.
 - A line ends with LF, CR LF, CR, or Unicode's line or paragraph separator, and a file may mix them.
   No other control character ends a line or a comment.

@@ -136,6 +136,11 @@ cuts from 1 at the end where the card starts.
     examples/mistakes.txt:6: cut 1 from the handle is doubtful: 0.298 isn't within 0.002 of any table entry
     examples/mistakes.txt:6: cuts 2 and 3 from the handle have codes 1 and 6, a step of 5, but the maximum is 4
 
+A name is refused if it isn't UTF-8, or has a control character, such as an invisible direction mark.
+The complaint says which character is the first, and where it is:
+
+    cards.txt:1: the name has a control character, U+200E, at character 6, after "Front"
+
 Only a card's first syntax mistake is reported. But a line that comes straight after a `codes:` or
 `measurements:` line, and isn't a `card:` line, always gets one complaint, since it may begin a card
 whose `card:` is mistyped. Blank lines and comments between the two don't count.
@@ -242,7 +247,8 @@ These hold for any text in the two files.
 - That a `#` line that isn't skipped is always a wrong line, and that its complaint names the
   character.
 - The rest of each message's wording, such as the entries that a doubtful measurement is near, those
-  that come before one that's out of order, and the notice that the output is incomplete.
+  that come before one that's out of order, the character and place in a complaint about a name,
+  the warning, and the notice that the output is incomplete.
 - How a sheet's columns line up, that no line ends with a space, and that a sheet can't be read as
   a card.
 - That the printed text can be read as cards again. The round trip above is proved of the cards and

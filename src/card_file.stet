@@ -130,6 +130,25 @@ pub fn split(lines: [Field]) -> List<CardLines> {
   groups
 }
 
+// Counts from 1, and quotes what comes before, since the character itself may be invisible.
+fn place_in(name: Str, at: Size) -> Text {
+  if at == 0 { "at its start" } else { "at character {at + 1}, after \"{name.first_chars(at)}\"" }
+}
+
+fn why_unprintable(name: Str) -> Text {
+  chars = name.char_list()
+  var reasons = List<Text>()
+  if chars.find_where(char => char.is_unsafe_to_print()) is some(at) {
+    reasons.push("has a control character, {fields.code_point(chars[at])}, {place_in(name, at)}")
+  }
+
+  if chars.find('\u{fffd}') is some(at) {
+    reasons.push("isn't UTF-8, or has U+FFFD, {place_in(name, at)}")
+  }
+
+  "the name " + reasons.join(", and ")
+}
+
 fn read_name(field: Field) -> Name {
   if not field.is_labeled("card") { fail field.mistake(`expected "card: NAME" to begin a card`) }
   if field.value.is_blank() { fail field.mistake("the card has no name") }
@@ -137,7 +156,7 @@ fn read_name(field: Field) -> Name {
   // A name is printed as it is, and a control character could hide the direction on a terminal.
   // Bytes that aren't UTF-8 arrive here as U+FFFD.
   if field.value.chars.any(char => char.is_unsafe_to_print() or char == '\u{fffd}') {
-    fail field.mistake("the name has a control character, or isn't UTF-8")
+    fail field.mistake(why_unprintable(field.value))
   }
 
   // CR and LF are control characters, so the name stays on its line.

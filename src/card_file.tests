@@ -148,8 +148,19 @@ test "a cut that can't be read is never skipped" {
 
 test "a name has to be there, and be safe to print" {
   expect outcomes("card:" + each("", " \u{a0}", "\u{200b} \u{3000}")) == ["1: the card has no name"]
-  expect outcomes("card: A" + each("\u{1b}[8m", "\u{202e}", "\u{fffd}"))
-    == ["1: the name has a control character, or isn't UTF-8"]
+  (name, reason) = each(
+    ("A\u{1b}[8m", `has a control character, U+001B, at character 2, after "A"`),
+    ("A\u{202e}", `has a control character, U+202E, at character 2, after "A"`),
+    ("A\u{fffd}", `isn't UTF-8, or has U+FFFD, at character 2, after "A"`),
+    ("\u{200e}A", "has a control character, U+200E, at its start"),
+    ("A  B\u{200f}", `has a control character, U+200F, at character 4, after "A B"`),
+    (
+      "\u{fffd}\u{200e}",
+      "has a control character, U+200E, at character 2, after \"\u{fffd}\", "
+        + "and isn't UTF-8, or has U+FFFD, at its start",
+    ),
+  )
+  expect outcomes("card: {name}") == ["1: the name {reason}"]
 }
 
 test "whatever is in a name, its complaint leads to the first character at fault" (
@@ -170,8 +181,15 @@ test "whatever is in a name, its complaint leads to the first character at fault
 
   name = before + control + end + each("", "\u{202e}", "\u{fffd}")
   _ = read_name(Field { line: 1, label: "card", value: name }) catch mistake {
-    expect mistake.message.contains("{named}, at character {seen.size + 2}, after \"{before}\"")
-    expect mistake.message.contains("isn't UTF-8") == name.contains("\u{fffd}")
+    rest = mistake.message.strip_prefix(
+      "the name has a control character, {named}, at character {seen.size + 2}, after \"{before}\""
+    ) else panic("the complaint is {mistake.message}")
+    expect if name.contains("\u{fffd}") {
+      rest.starts_with(", and isn't UTF-8")
+    } else {
+      rest == ""
+    }
+
     return
   }
 

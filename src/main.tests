@@ -84,7 +84,7 @@ test "a byte that isn't UTF-8 spoils only its own card, and is harmless in a com
     expect run_command("blank cards") == CommandResult {
       exit_code: 1,
       stdout: converted_cards,
-      stderr: "cards:2: the name has a control character, or isn't UTF-8\n",
+      stderr: "cards:2: the name isn't UTF-8, or has U+FFFD, at character 4, after \"Caf\"\n",
     }
   })
 }
