@@ -77,3 +77,33 @@ code=0
 test "$code" = 2
 test ! -s measured
 grep -qF 'long:200003: code 200000 (199999.0) follows code 199998 (199998) and code 199999' complaints
+
+# A long stamped card by a long table, whose only code above 9 in it is at the very end.
+awk 'BEGIN {
+  print "tolerance: 0\nmax step: 9\ncode 0: 0\ncode 1: 1"
+  for (n = 2; n < 200000; n++) print "code 7" n ": " n
+}' > long
+awk 'BEGIN {
+  printf "card: Long\ndirection: tip to handle\ncodes: "
+  for (n = 0; n < 250000; n++) printf "10"
+}' > cards
+"$PROGRAM" long cards > measured 2> complaints
+test "$(wc -w < measured)" -eq 500007
+echo "cards:3: warning: the last line has no line ending, so check that it isn't cut short" |
+  cmp - complaints
+
+echo 7199999 >> cards
+code=0
+"$PROGRAM" long cards > measured 2> complaints || code=$?
+test "$code" = 1
+test ! -s measured
+grep -q '7199999" may have a code above 9 in it: write the codes with spaces$' complaints
+
+# Every card's first line is mistyped, and each gets a complaint.
+awk 'BEGIN {
+  for (n = 0; n < 100000; n++) printf "crad: %d\ndirection: handle to tip\ncodes: 1\n", n
+}' > cards
+code=0
+"$PROGRAM" blank cards > measured 2> complaints || code=$?
+test "$code" = 1
+test "$(grep -c ': expected "card: NAME"' complaints)" = 100000
