@@ -196,6 +196,9 @@ fn read_stamped(blank: Blank, field: Field, words: [Str]) -> List<Code>? {
 }
 
 fn read_cuts(blank: Blank, field: Field) -> Cuts {
+  claim succeeds == (is_cuts_line(field) and not is_ambiguous(blank, field))
+  claim if fails mistake { mistake.line == field.line }
+
   words = field.value.words().list()
   cuts: Cuts = if field.is_labeled("codes") {
     :codes(read_stamped(blank, field, words) else words.map(word => field.code(word)))

@@ -154,9 +154,5 @@ proof fn lines_are_counted(text: [u8]) {
     == line_feeds(text) + if text.size == 0 or text.ends_with("\n") { 0 } else { 1 }
 
   spec end = text.find_or_end('\n')
-  prove line_feeds(text[..end]) == 0
-  if end < text.size {
-    prove text == text[..end] + "\n" + text[end + 1..]
-    lines_are_counted(text[end + 1..])
-  }
+  if end < text.size { lines_are_counted(text[end + 1..]) }
 }

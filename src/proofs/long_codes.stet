@@ -20,6 +20,8 @@ proof fn found_code_is_long(blank: Blank, digits: [u8], start: Int, end: Int) {
   claim blank.has_long_code_in(digits)
 
   spec code = value_of_digits(digits[start..end], 10)
+
+  // With no leading zero, these digits are the code's own spelling, so it's above 9.
   one_decimal(digits[start..end])
   prove code > 9
   prove appears_at(digits, decimal(code), start)
@@ -34,8 +36,6 @@ proof fn long_code_is_looked_up(blank: Blank, digits: [u8], code: Code) {
   prove spelled.size <= numbers.max_code_digits by { unfold decimal(code) 20 }
   decimal_back(code)
   if digits.find_bytes(spelled) is some(start) {
-    prove digits[start..start + spelled.size] == spelled
     prove is_code_at(blank, digits, start, start + spelled.size)
-    prove not has_no_code_from(blank, digits, start)
   }
 }

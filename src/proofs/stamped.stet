@@ -88,15 +88,5 @@ proof fn digits_of_key(key: [Code]) {
     run_together(key).size > key.size
   }
 
-  if key.last() is some(last) {
-    spec rest = key[..key.size - 1]
-    digits_of_key(rest)
-    prove run_together(key) == run_together(rest) + decimal(last)
-    prove appears_at(run_together(key), decimal(last), run_together(rest).size)
-    prove every code in rest { run_together(key).contains(decimal(code)) } by {
-      if run_together(rest).find_bytes(decimal(code)) is some(at) {
-        prove appears_at(run_together(key), decimal(code), at)
-      }
-    }
-  }
+  if key.size > 0 { digits_of_key(key[..key.size - 1]) }
 }
