@@ -28,8 +28,8 @@ None.
 13. Running a good key's codes together never gives another key, unless the whole word is a code.
 14. An unended last line is never used without a warning.
 15. No comment hides a card or a table's line while the command exits with 0.
-16. Skipping blank lines and comments, every line that comes straight after a card file's `codes:` or
-    `measurements:` line, and isn't a `card:` line, gets exactly one complaint.
+16. Skipping blank lines and comments, every line that comes straight after a card file's `codes:`
+    or `measurements:` line, and isn't a `card:` line, gets exactly one complaint.
 
 ## Other rules
 - A code is a whole number from 0, with no leading zero. A step is the difference in code, even if
@@ -43,9 +43,10 @@ None.
   syntax mistake, such as no cuts or one that can't be read, gets only the complaint about that.
 - A card with a doubtful cut is held back whole, so that nobody cuts a key from part of one.
 - A step next to a doubtful or unknown cut isn't judged, but the card's other steps are.
-- Only the first syntax mistake is reported for a table, and for each card, apart from rule 16.
-  What a table leaves out is reported only once its lines are all right. A spacing that disagrees with `cuts:` comes next,
-  and then the table's order. `--sheet` asks for a spacing only of a table with no mistake.
+- Only the first syntax mistake is reported for a table, and for each card, apart from rule 16. What
+  a table leaves out is reported only once its lines are all right. A spacing that disagrees with
+  `cuts:` comes next, and then the table's order. `--sheet` asks for a spacing only of a table with
+  no mistake.
 - Distances are compared by value, so `0.387` can't be followed by `.3870`. The first may be 0.
 - A table of one entry is in order. Entries whose tolerances overlap are accepted, and a measurement
   that fits several is doubtful.
@@ -54,13 +55,14 @@ None.
   mistake of its own.
 - A name can't be blank, hold control characters, or be anything but UTF-8. Runs of spaces in it
   become one, and count as one when a complaint gives a place in it. U+FFFD is refused like a byte
-  that isn't UTF-8. A name with both faults gets one complaint, about both. Two cards may share a name.
+  that isn't UTF-8. A name with both faults gets one complaint, about both. Two cards may share a
+  name.
 - `#` begins a comment only at the start of a line. Comments aren't copied to the output.
 - A line ends with LF, CR LF, CR, or Unicode's line or paragraph separator, and a file may mix them.
   No other control character ends a line or a comment.
-- A vertical tab, form feed or U+0085 spoils a comment only after its `#`. Form feeds may come before
-  the `#`, and a line of nothing but those three is blank. Any other control character, or a byte
-  that isn't UTF-8, is part of the comment.
+- A vertical tab, form feed or U+0085 spoils a comment only after its `#`. Form feeds may come
+  before the `#`, and a line of nothing but those three is blank. Any other control character, or a
+  byte that isn't UTF-8, is part of the comment.
 - If the table is refused, the cards aren't read, so they get no warning about their last line.
 - A byte-order mark is dropped wherever it is, so files can be joined.
 - A no-break space (U+00A0) counts as a space everywhere in both files, and is printed as one in a

@@ -69,9 +69,10 @@ In both files, blank lines and lines that begin with `#` are skipped, and capita
 A no-break space counts as a space.
 
 A line isn't a comment if it has a vertical tab, a form feed or U+0085 anywhere after its `#`. Those
-don't end a line here, but they do in some programs, so the line could hide a card. It's a wrong line
-like any other: it refuses the table, or holds back the card that it's in or follows. A complaint at
-that line names the first such character, as in `U+000B`.
+don't end a line here, but they do in some programs, so the line could hide a card. It's a wrong
+line like any other: it refuses the table, or holds back the card that it's in or follows. Before
+the first card, it holds back none. A complaint at that line names the first such character, as in
+`U+000B`.
 
 ### Stamped bittings
 Codes may be run together, as they're stamped on a key:
@@ -136,8 +137,8 @@ cuts from 1 at the end where the card starts.
     examples/mistakes.txt:6: cut 1 from the handle is doubtful: 0.298 isn't within 0.002 of any table entry
     examples/mistakes.txt:6: cuts 2 and 3 from the handle have codes 1 and 6, a step of 5, but the maximum is 4
 
-A name is refused if it isn't UTF-8, or has a control character, such as an invisible direction mark.
-The complaint says which character is the first, and where it is:
+A name is refused if it isn't UTF-8, or has a control character, such as an invisible direction
+mark. The complaint says which character is the first, and where it is:
 
     cards.txt:1: the name has a control character, U+200E, at character 6, after "Front"
 

@@ -27,8 +27,8 @@ const output_lost: u8 = 3
 //   direction: handle to tip    (or tip to handle)
 //   codes: 3 5 2                (or measurements: 0.290 0.260 0.305)
 //
-// After a card's cuts, a line that doesn't begin the next card always gets a complaint. A name with
-// a control character is refused, and the complaint says which it is, and where.
+// The line after a card's cuts must begin the next card, or it gets a complaint of its own. A name
+// with a control character is refused, and the complaint says which it is, and where.
 //
 // Codes may be run together as they're stamped on a key, with one digit for each cut: "codes: 352".
 // But "codes: 10" is one cut if the table has a code 10 and allows a key of one cut. Any other
