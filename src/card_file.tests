@@ -1,9 +1,6 @@
 import ./fields
 import ./blank { CutCount }
-import ./samples { measured, sample_blank }
-
-const no_direction = `expected "direction: handle to tip" or "direction: tip to handle", `
-  + "since a guess could produce a backward key"
+import ./samples { measured, no_direction, sample_blank, stray }
 
 const card_start = "card: A\ndirection: tip to handle\n"
 
@@ -132,10 +129,7 @@ test "a card that ends early or runs on is rejected" {
   expect outcomes(card_start + each("codes:", "measurements: ")) == ["3: the card has no cuts"]
   expect outcomes(
     card_start + "codes: 1 2\n" + each("3 4", "codes: 3", "measurements: 1", "crad: B")
-  )
-    == [
-      `4: expected "card: NAME", since a card ends with its one line of cuts, so "A" is held back`,
-    ]
+  ) == ["4: {stray}, so \"A\" is held back"]
 }
 
 test "a cut that can't be read is never skipped" {

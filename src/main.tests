@@ -1,75 +1,57 @@
-// These tests run the real main on a simulated machine.
 import server/scenarios { CommandResult, run_command, start_command, write_file }
-import ./model
-
-const example_blank: Str = embed "../examples/blank.txt"
-const example_cards: Str = embed "../examples/cards.txt"
-const example_mistakes: Str = embed "../examples/mistakes.txt"
-
-const converted_cards = """
-  card: Front door
-  direction: handle to tip
-  measurements: 0.290 0.260 0.305 0.245 0.275
-
-  card: Workshop
-  direction: tip to handle
-  codes: 1 3 5 4 0
-
-  """
-
-fn with_tool(scene: fn()) {
-  scenarios.run(
-    main,
-    autostart: false,
-    files: [("blank", example_blank), ("cards", example_cards), ("mistakes", example_mistakes)],
-    scene,
-  )
+import ./command/example {
+  any_cuts, converted_cards, entries_up_to_9, entry_lines, example_cards, example_table, five_cuts,
+  five_distances, front_door, front_door_measured, front_door_stamped, limit_lines, spacing_line,
+  workshop, workshop_coded,
 }
+import ./command/harness { expect_run, with_tool }
+import ./model
+import ./samples { no_comment, no_direction, stray }
 
 test "cards come from a file or from standard input" with scenarios {
   with_tool(() => {
-    expect run_command("blank cards") == CommandResult { stdout: converted_cards }
-    expect run_command(each("blank", "blank -"), input: example_cards)
+    expect run_command("table.txt cards.txt") == CommandResult { stdout: converted_cards }
+    expect run_command(each("table.txt", "table.txt -"), input: example_cards)
       == CommandResult { stdout: converted_cards }
   })
 }
 
 test "mistakes name their file and line" with scenarios {
   stderr = """
-    mistakes:2: expected "direction: handle to tip" or "direction: tip to handle", since a guess could produce a backward key
-    mistakes:6: cut 1 from the handle is doubtful: 0.298 isn't within 0.002 of any table entry
-    mistakes:6: cuts 2 and 3 from the handle have codes 1 and 6, a step of 5, but the maximum is 4
+    mistakes.txt:2: {no_direction}
+    mistakes.txt:6: cut 1 from the handle is doubtful: 0.298 isn't within 0.002 of any table entry
+    mistakes.txt:6: cuts 2 and 3 from the handle have codes 1 and 6, a step of 5, but the maximum is 4
 
     """
   with_tool(() => {
-    expect run_command("blank mistakes") == CommandResult { exit_code: 1, stderr }
+    expect run_command("table.txt mistakes.txt") == CommandResult { exit_code: 1, stderr }
   })
 }
 
 test "one rejected card makes the exit code 1, and the rest are still printed" with scenarios {
   with_tool(() => {
-    expect run_command("blank", input: "card:\n" + example_cards) == CommandResult {
+    expect run_command("table.txt", input: "card:\n" + example_cards) == CommandResult {
       exit_code: 1,
       stdout: converted_cards,
       stderr: "<stdin>:1: the card has no name\n",
     }
 
-    expect run_command("blank", input: "")
+    expect run_command("table.txt", input: "")
       == CommandResult { exit_code: 1, stderr: "<stdin>: there are no cards\n" }
   })
 }
 
 test "nothing is converted with a faulty table" with scenarios {
   with_tool(() => {
-    write_file("blank", example_blank + "code 6: 0.230\n")
-    expect run_command("blank cards")
-      == CommandResult { exit_code: 2, stderr: "blank:14: code 6 is already in the table\n" }
+    write_file("table.txt", example_table + "code 6: 0.230\n")
+    expect run_command("table.txt cards.txt")
+      == CommandResult { exit_code: 2, stderr: "table.txt:14: code 6 is already in the table\n" }
   })
 }
 
 test "a missing file or operand is refused" with scenarios {
   with_tool(() => {
-    expect run_command(each("x cards", "blank x"))
+    expect run_command(each("x cards.txt", "table.txt x"))
       == CommandResult { exit_code: 2, stderr: "bitting: \"x\": no such file or folder\n" }
     expect run_command("").exit_code == 2
     expect run_command("--help").stdout
@@ -80,11 +62,11 @@ test "a missing file or operand is refused" with scenarios {
 test "a byte that isn't UTF-8 spoils only its own card, and is harmless in a comment"
     with scenarios {
   with_tool(() => {
-    write_file("cards", concat(["# Caf", [0xe9], "\ncard: Caf", [0xe9], "\n", example_cards]))
-    expect run_command("blank cards") == CommandResult {
+    write_file("cards.txt", concat(["# Caf", [0xe9], "\ncard: Caf", [0xe9], "\n", example_cards]))
+    expect run_command("table.txt cards.txt") == CommandResult {
       exit_code: 1,
       stdout: converted_cards,
-      stderr: "cards:2: the name isn't UTF-8, or has U+FFFD, at character 4, after \"Caf\"\n",
+      stderr: "cards.txt:2: the name isn't UTF-8, or has U+FFFD, at character 4, after \"Caf\"\n",
     }
   })
 }
@@ -92,26 +74,22 @@ test "a byte that isn't UTF-8 spoils only its own card, and is harmless in a com
 test "a comment doesn't swallow the cards after it, however their lines end" with scenarios {
   with_tool(() => {
     added = "# From the other shop\n{example_cards}".replace("\n", each("\r", "\u{2028}"))
-    expect run_command("blank", input: example_cards + added)
+    expect run_command("table.txt", input: example_cards + added)
       == CommandResult { stdout: converted_cards + "\n" + converted_cards }
   })
 }
 
 test "a carriage return doesn't add the next line to a card's cuts" with scenarios {
   with_tool(() => {
-    expect run_command("blank", input: "card: A\ndirection: tip to handle\ncodes: 1 2\r3 4\n")
-      == CommandResult {
-        exit_code: 1,
-        stderr: "<stdin>:4: expected \"card: NAME\", since a card ends with its one line of cuts, "
-          + "so \"A\" is held back\n",
-      }
+    expect run_command("table.txt", input: "card: A\ndirection: tip to handle\ncodes: 1 2\r3 4\n")
+      == CommandResult { exit_code: 1, stderr: "<stdin>:4: {stray}, so \"A\" is held back\n" }
   })
 }
 
 test "files that each begin with a byte-order mark can be joined" with scenarios {
   with_tool(() => {
     saved = "\u{feff}" + each("", "# Cards\n") + example_cards
-    expect run_command("blank", input: saved + saved)
+    expect run_command("table.txt", input: saved + saved)
       == CommandResult { stdout: converted_cards + "\n" + converted_cards }
   })
 }
@@ -119,7 +97,7 @@ test "files that each begin with a byte-order mark can be joined" with scenarios
 test "a message doesn't pass escape codes on to the terminal" with scenarios {
   with_tool(() => {
     expect run_command(
-      "blank",
+      "table.txt",
       input: "card: A\ndirection: tip to handle\ncodes: \u{1b}[8m\n",
     ).stderr.starts_with("<stdin>:3: \"\u{fffd}[8m\" isn't a code")
   })
@@ -127,36 +105,10 @@ test "a message doesn't pass escape codes on to the terminal" with scenarios {
 
 test "output that can't be written makes the exit code 3" with scenarios {
   with_tool(() => {
-    process = start_command(each("blank cards", "--sheet blank cards", "--help", "-h"))
+    process =
+      start_command(each("table.txt cards.txt", "--sheet table.txt cards.txt", "--help", "-h"))
     process.close_output()
     expect process.wait_for_exit(1m) == 3
-  })
-}
-
-// The example's table, in the two parts that a "cuts:" line goes between.
-const limit_lines = "tolerance: 0.002\nmax step: 4\n"
-const entry_lines = """
-  code 0: 0.335
-  code 1: 0.320
-  code 2: 0.305
-  code 3: 0.290
-  code 4: 0.275
-  code 5: 0.260
-  code 6: 0.245
-
-  """
-
-const five_cuts = limit_lines + "cuts: 5\n" + entry_lines
-const front_door = "card: Front door\ndirection: handle to tip\ncodes: 3 5 2 6 4\n"
-
-const front_door_measured =
-  "card: Front door\ndirection: handle to tip\n" + "measurements: 0.290 0.260 0.305 0.245 0.275\n"
-
-fn expect_run(table_text: Str, cards: Str, expected: CommandResult, options: Str = "") {
-  with_tool(() => {
-    write_file("table.txt", table_text)
-    write_file("cards.txt", cards)
-    expect run_command("{options} table.txt cards.txt".trim()) == expected
   })
 }
 
@@ -168,10 +120,7 @@ test "a card with fewer or more cuts than the table says is refused" with scenar
     card: Gate
     direction: tip to handle
     measurements: 0.320 0.290 0.260 0.275 0.335 0.335
-    card: Workshop
-    direction: tip to handle
-    measurements: 0.321 0.289 .260 0.277 0.335
-
+    {workshop}
     """
   stderr = """
     cards.txt:6: the card has 3 cuts, but the table says 5
@@ -192,7 +141,7 @@ test "a table that says a key has no cuts is refused" with scenarios {
 const out_of_order = "but the measurements must all rise, or all fall, with the code"
 
 test "a slip that puts the table out of order isn't used" with scenarios {
-  slipped = limit_lines + entry_lines.replace("0.290", "0.920")
+  slipped = any_cuts.replace("0.290", "0.920")
   stderr = "table.txt:6: code 3 (0.920) follows code 1 (0.320) and code 2 (0.305), {out_of_order}\n"
   expect_run(slipped, front_door, CommandResult { exit_code: 2, stderr })
 }
@@ -252,8 +201,7 @@ test "a card that's held back for a mistyped line after it is named" with scenar
   expect_run(five_cuts, cards, CommandResult {
     exit_code: 1,
     stdout: "card: Shed\ndirection: handle to tip\nmeasurements: 0.335 0.275 0.275 0.335 0.320\n",
-    stderr: "cards.txt:5: expected \"card: NAME\", since a card ends with its one line of cuts, "
-      + "so \"Front door\" is held back\n",
+    stderr: "cards.txt:5: {stray}, so \"Front door\" is held back\n",
   })
 }
 
@@ -269,37 +217,28 @@ test "a no-break space counts as a space in both files" with scenarios {
 test "a complaint has its line's number, with LF or CR LF endings" with scenarios {
   ending = each("\n", "\r\n")
   cards = "card: Shed\ndirection: handle to tip\ncodes: 1 6 4\n" + front_door
-  expect_run(
-    (limit_lines + entry_lines).replace("\n", ending),
-    cards.replace("\n", ending),
-    CommandResult {
-      exit_code: 1,
-      stdout: front_door_measured,
-      stderr: "cards.txt:3: cuts 1 and 2 from the handle have codes 1 and 6, a step of 5, "
-        + "but the maximum is 4\n",
-    },
-  )
+  expect_run(any_cuts.replace("\n", ending), cards.replace("\n", ending), CommandResult {
+    exit_code: 1,
+    stdout: front_door_measured,
+    stderr: "cards.txt:3: cuts 1 and 2 from the handle have codes 1 and 6, a step of 5, "
+      + "but the maximum is 4\n",
+  })
 }
-
-const spacing_line = "spacing from handle: 0.231 0.387 0.543 0.699 0.855\n"
-
-const workshop =
-  "card: Workshop\ndirection: tip to handle\nmeasurements: 0.321 0.289 .260 0.277 0.335\n"
 
 test "a spacing says how many cuts a key has" with scenarios {
   expect_run(
-    limit_lines + entry_lines + spacing_line,
+    any_cuts + spacing_line,
     "card: Shed\ndirection: handle to tip\ncodes: 3 5 2 6 4 4\n" + workshop,
     CommandResult {
       exit_code: 1,
-      stdout: "card: Workshop\ndirection: tip to handle\ncodes: 1 3 5 4 0\n",
+      stdout: workshop_coded,
       stderr: "cards.txt:3: the card has 6 cuts, but the table says 5\n",
     },
   )
 }
 
 test "counts that disagree are reported ahead of a slip in the order" with scenarios {
-  slipped = limit_lines + entry_lines.replace("0.290", "0.920") + spacing_line + "cuts: 6\n"
+  slipped = any_cuts.replace("0.290", "0.920") + spacing_line + "cuts: 6\n"
   stderr = "table.txt:10: the spacing has 5 distances, but \"cuts:\" says 6\n"
   expect_run(slipped, front_door, CommandResult { exit_code: 2, stderr })
 }
@@ -332,7 +271,7 @@ const workshop_sheet = """
 
 test "--sheet prints a sheet in place of each card" with scenarios {
   with_tool(() => {
-    expect run_command(each("--sheet blank cards", "blank cards --sheet"))
+    expect run_command(each("--sheet table.txt cards.txt", "table.txt cards.txt --sheet"))
       == CommandResult { stdout: front_door_sheet + "\n" + workshop_sheet }
   })
 }
@@ -414,12 +353,12 @@ test "a card that's refused gets its usual complaints, and no sheet" with scenar
     cards.txt:3: cuts 1 and 2 from the tip have codes 1 and 6, a step of 5, but the maximum is 4
     cards.txt:6: the card has 3 cuts, but the table says 5
     cards.txt:9: cut 1 from the handle is doubtful: 0.298 isn't within 0.002 of any table entry
-    cards.txt:14: expected "direction: handle to tip" or "direction: tip to handle", since a guess could produce a backward key
+    cards.txt:14: {no_direction}
 
     """
   (options, stdout) = each(("--sheet", front_door_sheet), ("", front_door_measured))
   expected = CommandResult { exit_code: 1, stdout, stderr }
-  expect_run(limit_lines + spacing_line + entry_lines, cards, expected, options)
+  expect_run(five_distances, cards, expected, options)
 }
 
 test "--sheet needs a spacing, and says so before the cards are read" with scenarios {
@@ -451,30 +390,19 @@ test "no sheet is printed by a spacing that repeats a distance, or names no end"
 
 test "a sheet can't be read back as a card" with scenarios {
   with_tool(() => {
-    expect run_command(each("blank", "--sheet blank"), input: workshop_sheet) == CommandResult {
-      exit_code: 1,
-      stderr: "<stdin>:1: expected \"card: NAME\" to begin a card\n",
-    }
+    expect run_command(each("table.txt", "--sheet table.txt"), input: workshop_sheet)
+      == CommandResult {
+        exit_code: 1,
+        stderr: "<stdin>:1: expected \"card: NAME\" to begin a card\n",
+      }
   })
 }
 
-const spaced_table = limit_lines + spacing_line + entry_lines
-const front_door_stamped = "card: Front door\ndirection: handle to tip\ncodes: 35264\n"
-
 test "a file may have cards with their codes stamped, and with them spaced" with scenarios {
   cards = [front_door_stamped, front_door.replace("Front door", "Spare"), workshop].join("\n")
-  stdout = """
-    {front_door_measured}
-    card: Spare
-    direction: handle to tip
-    measurements: 0.290 0.260 0.305 0.245 0.275
-
-    card: Workshop
-    direction: tip to handle
-    codes: 1 3 5 4 0
-
-    """
-  expect_run(spaced_table, cards, CommandResult { stdout })
+  spare_measured = front_door_measured.replace("Front door", "Spare")
+  stdout = [front_door_measured, spare_measured, workshop_coded].join("\n")
+  expect_run(five_distances, cards, CommandResult { stdout })
 }
 
 test "a stamped 0 is a cut, even at the front" with scenarios {
@@ -506,7 +434,7 @@ test "a stamped 0 is a cut, even at the front" with scenarios {
     measurements: 0.275
 
     """
-  expect_run(limit_lines + entry_lines, cards, CommandResult { stdout })
+  expect_run(any_cuts, cards, CommandResult { stdout })
 }
 
 test "a stamped card gets a sheet" with scenarios {
@@ -523,12 +451,12 @@ test "a stamped card gets a sheet" with scenarios {
 
     """
   cards = "card: Workshop\ndirection: tip to handle\ncodes: 13540\n"
-  expect_run(spaced_table, cards, CommandResult { stdout }, "--sheet")
+  expect_run(five_distances, cards, CommandResult { stdout }, "--sheet")
 }
 
 test "a stamped card's digits are counted as its cuts" with scenarios {
   cards = "card: Short\ndirection: handle to tip\ncodes: 3526\n\n" + front_door_stamped
-  expect_run(spaced_table, cards, CommandResult {
+  expect_run(five_distances, cards, CommandResult {
     exit_code: 1,
     stdout: front_door_measured,
     stderr: "cards.txt:3: the card has 4 cuts, but the table says 5\n",
@@ -546,7 +474,7 @@ test "a stamped card gets the usual complaints about its steps and codes" with s
       "cards.txt:3: cut 4 from the handle has code 9, which isn't in the table\n",
     ),
   )
-  expect_run(spaced_table, cards, CommandResult { exit_code: 1, stderr }, each("", "--sheet"))
+  expect_run(five_distances, cards, CommandResult { exit_code: 1, stderr }, each("", "--sheet"))
 }
 
 test "several words, or a word with a letter in it, aren't a stamped bitting" with scenarios {
@@ -573,7 +501,7 @@ test "several words, or a word with a letter in it, aren't a stamped bitting" wi
 
     """
   expected = CommandResult { exit_code: 1, stdout: front_door_measured, stderr }
-  expect_run(limit_lines + entry_lines, cards, expected)
+  expect_run(any_cuts, cards, expected)
 }
 
 test "measurements are never run together" with scenarios {
@@ -585,20 +513,15 @@ test "measurements are never run together" with scenarios {
 }
 
 test "a key whose only cut is code 10 converts back to the same key" with scenarios {
-  table_text = limit_lines
-    + entry_lines
-    + "code 10: 0.185\n"
-    + each("", "cuts: 1\n", "spacing from tip: 0.2\n")
+  table_text = any_cuts + "code 10: 0.185\n" + each("", "cuts: 1\n", "spacing from tip: 0.2\n")
   measured = "card: Cam lock\ndirection: handle to tip\nmeasurements: 0.185\n"
   coded = "card: Cam lock\ndirection: handle to tip\ncodes: 10\n"
   (cards, stdout) = each((measured, coded), (coded, measured))
   expect_run(table_text, cards, CommandResult { stdout })
 }
 
-const up_to_code_9 = entry_lines + "code 7: 0.230\ncode 8: 0.215\ncode 9: 0.200\n"
-
 const up_to_code_12 = "tolerance: 0.002\nmax step: 7\n"
-  + up_to_code_9
+  + entries_up_to_9
   + "code 10: 0.185\ncode 11: 0.170\ncode 12: 0.155\n"
 
 test "a stamped bitting that may have a code above 9 in it is refused" with scenarios {
@@ -650,7 +573,7 @@ const cut_short = "warning: the last line has no line ending, so check that it i
 
 test "cards that are cut short in their last line get a warning" with scenarios {
   expect_run(
-    limit_lines + "cuts: 5\n" + up_to_code_9,
+    limit_lines + "cuts: 5\n" + entries_up_to_9,
     "card: Gate\ndirection: handle to tip\nmeasurements: 0.290 0.260 0.275 0.245 0.2",
     CommandResult {
       stdout: "card: Gate\ndirection: handle to tip\ncodes: 3 5 4 6 9\n",
@@ -668,29 +591,29 @@ test "a table whose last line has no ending gets a warning, and is still used" w
 
 test "each file's warning comes once, before its complaints" with scenarios {
   with_tool(() => {
-    write_file("blank", five_cuts.trim_end())
-    expect run_command("blank", input: "card:\n" + front_door.trim_end()) == CommandResult {
+    write_file("table.txt", five_cuts.trim_end())
+    expect run_command("table.txt", input: "card:\n" + front_door.trim_end()) == CommandResult {
       exit_code: 1,
       stdout: front_door_measured,
-      stderr: "blank:10: {cut_short}\n<stdin>:4: {cut_short}\n<stdin>:1: the card has no name\n",
+      stderr: "table.txt:10: {cut_short}\n<stdin>:4: {cut_short}\n<stdin>:1: the card has no name\n",
     }
 
-    expect run_command("--sheet blank cards") == CommandResult {
+    expect run_command("--sheet table.txt cards.txt") == CommandResult {
       exit_code: 2,
-      stderr: "blank:10: {cut_short}\nblank: the table has no spacing, which --sheet needs\n",
+      stderr: "table.txt:10: {cut_short}\ntable.txt: the table has no spacing, which --sheet needs\n",
     }
 
-    write_file("blank", "code 6: 1\n" + five_cuts.trim_end())
-    expect run_command("blank cards") == CommandResult {
+    write_file("table.txt", "code 6: 1\n" + five_cuts.trim_end())
+    expect run_command("table.txt cards.txt") == CommandResult {
       exit_code: 2,
-      stderr: "blank:11: {cut_short}\nblank:11: code 6 is already in the table\n",
+      stderr: "table.txt:11: {cut_short}\ntable.txt:11: code 6 is already in the table\n",
     }
   })
 }
 
 test "wherever either file is cut, an unended line is never used without a warning" with scenarios {
   ending = each("\n", "\r\n", "\r", "\u{2028}", "\u{2029}")
-  (name, written) = each(("blank", five_cuts), ("cards", front_door))
+  (name, written) = each(("table.txt", five_cuts), ("cards.txt", front_door))
   lines = ("\u{feff} # Note\n\u{a0}\n" + written + "\u{feff}\t# End\n").lines()
   with_tool(() => {
     var done = ""
@@ -698,7 +621,7 @@ test "wherever either file is cut, an unended line is never used without a warni
       for size in 0..=line.char_count() {
         last = line.first_chars(size)
         write_file(name, done + last)
-        stderr = run_command("blank cards").stderr
+        stderr = run_command("table.txt cards.txt").stderr
         is_used = last.chars.any(char => char is 'a'..='z') and not last.contains("#")
         expect stderr.count("warning") == if is_used { 1 } else { 0 }
         expect stderr.starts_with("{name}:{at + 1}: {cut_short}\n") == is_used
@@ -708,8 +631,6 @@ test "wherever either file is cut, an unended line is never used without a warni
     }
   })
 }
-
-fn no_comment(code_point: Str) -> Text { "({code_point} keeps this line from being a comment)" }
 
 test "a comment with a vertical tab in it doesn't hide a card" with scenarios {
   hidden = "# old\ncard: Back door\ndirection: handle to tip\ncodes: 12345\n".replace("\n", "\u{b}")
@@ -733,16 +654,9 @@ test "a comment with U+0085 in it doesn't hide a table's line" with scenarios {
 
 test "a comment with a form feed in it holds back the card that it's in or follows" with scenarios {
   (at, complaint) = each(
-    (
-      1,
-      `expected "direction: handle to tip" or "direction: tip to handle", `
-        + "since a guess could produce a backward key",
-    ),
+    (1, no_direction),
     (2, `expected "codes:" or "measurements:"`),
-    (
-      3,
-      `expected "card: NAME", since a card ends with its one line of cuts, so "Workshop" is held back`,
-    ),
+    (3, "{stray}, so \"Workshop\" is held back"),
   )
 
   var lines = workshop.lines().map(line => "{line}\n")
@@ -772,20 +686,18 @@ test "no comment hides a card or a table's line while the command exits with 0" 
     + note.char_list().filter(char => char >= ' ').map(char => "{char}").join("")
   with_tool(() => {
     for line_break in line_breaks {
-      write_file("blank", five_cuts)
+      write_file("table.txt", five_cuts)
       added = "{comment}\n{front_door}".replace("\n", line_break) + "\n"
       for cards in [added + front_door, front_door + added] {
-        run = run_command("blank", input: cards)
+        run = run_command("table.txt", input: cards)
         expect run.exit_code != 0 or run.stdout == front_door_measured + "\n" + front_door_measured
       }
 
-      write_file("blank", "{comment}{line_break}cuts: 4\n" + limit_lines + entry_lines)
-      expect run_command("blank", input: front_door).exit_code != 0
+      write_file("table.txt", "{comment}{line_break}cuts: 4\n" + any_cuts)
+      expect run_command("table.txt", input: front_door).exit_code != 0
     }
   })
 }
-
-const stray = `expected "card: NAME", since a card ends with its one line of cuts`
 
 test "a mistyped card is mentioned even if the one before it has a mistake" with scenarios {
   cards = """
@@ -832,8 +744,11 @@ test "an invisible character in a name is named, with its place" with scenarios 
 
 fn expect_as_modeled(blank: model.Table, samples: [model.Sample], wants_sheets: Bool = false) {
   expected = model.expected_run(blank, samples, wants_sheets)
-  write_file("blank", blank.text())
-  expect run_command(if wants_sheets { "--sheet blank" } else { "blank" }, input: expected.input)
+  write_file("table.txt", blank.text())
+  expect run_command(
+    if wants_sheets { "--sheet table.txt" } else { "table.txt" },
+    input: expected.input,
+  )
     == CommandResult {
       exit_code: expected.exit_code,
       stdout: expected.stdout,

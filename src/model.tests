@@ -93,7 +93,7 @@ fn Table.line_of(self, start: Str) -> Int {
 fn Table.complaint(self, wants_sheets: Bool) -> Text? {
   if @spacing is some(spacing) and @cut_count is some(count) and count != spacing.count {
     has = spacing.count.with_noun("distance", "distances")
-    return "blank:{@line_of("spacing")}: the spacing has {has}, but \"cuts:\" says {count}\n"
+    return "table.txt:{@line_of("spacing")}: the spacing has {has}, but \"cuts:\" says {count}\n"
   }
 
   entries = @entries().sorted_by(entry => entry.code)
@@ -103,12 +103,12 @@ fn Table.complaint(self, wants_sheets: Bool) -> Text? {
     if way != 0 and way == (entries[1].depth - entries[0].depth).sign() { continue }
     line = @line_of("code {entries[at].code}:")
     earlier = if at == 1 { named[0] } else { "{named[at - 2]} and {named[at - 1]}" }
-    return "blank:{line}: {named[at]} follows {earlier}, "
+    return "table.txt:{line}: {named[at]} follows {earlier}, "
       + "but the measurements must all rise, or all fall, with the code\n"
   }
 
   if wants_sheets and @spacing is none {
-    return "blank: the table has no spacing, which --sheet needs\n"
+    return "table.txt: the table has no spacing, which --sheet needs\n"
   }
 
   none

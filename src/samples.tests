@@ -2,6 +2,13 @@
 import ./blank { Blank, CutCount }
 import ./numbers { Code, Length, Measurement }
 
+pub const no_direction = `expected "direction: handle to tip" or "direction: tip to handle", `
+  + "since a guess could produce a backward key"
+
+pub const stray = `expected "card: NAME", since a card ends with its one line of cuts`
+
+pub fn no_comment(code_point: Str) -> Text { "({code_point} keeps this line from being a comment)" }
+
 pub fn measured(word: Str) -> Measurement {
   numbers.read_measurement(word) else panic("the test's measurement is valid")
 }
