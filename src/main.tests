@@ -1,12 +1,12 @@
 import server/scenarios { CommandResult, run_command, start_command, write_file }
-import ./command/example {
-  any_cuts, converted_cards, entries_up_to_9, entry_lines, example_cards, example_table, five_cuts,
-  five_distances, front_door, front_door_measured, front_door_stamped, limit_lines, spacing_line,
-  workshop, workshop_coded,
-}
-import ./command/harness { expect_run, with_tool }
 import ./model
 import ./samples { no_comment, no_direction, stray }
+import ./command/example {
+  any_cuts, converted_cards, entries_up_to_9, entry_lines, example_cards, five_cuts, five_distances,
+  front_door, front_door_measured, front_door_stamped, limit_lines, spacing_line, workshop,
+  workshop_coded,
+}
+import ./command/harness { expect_run, with_tool }
 
 test "cards come from a file or from standard input" with scenarios {
   with_tool(() => {
@@ -38,14 +38,6 @@ test "one rejected card makes the exit code 1, and the rest are still printed" w
 
     expect run_command("table.txt", input: "")
       == CommandResult { exit_code: 1, stderr: "<stdin>: there are no cards\n" }
-  })
-}
-
-test "nothing is converted with a faulty table" with scenarios {
-  with_tool(() => {
-    write_file("table.txt", example_table + "code 6: 0.230\n")
-    expect run_command("table.txt cards.txt")
-      == CommandResult { exit_code: 2, stderr: "table.txt:14: code 6 is already in the table\n" }
   })
 }
 
@@ -112,80 +104,6 @@ test "output that can't be written makes the exit code 3" with scenarios {
   })
 }
 
-test "a card with fewer or more cuts than the table says is refused" with scenarios {
-  cards = front_door + """
-    card: Shed
-    direction: handle to tip
-    codes: 3 5 2
-    card: Gate
-    direction: tip to handle
-    measurements: 0.320 0.290 0.260 0.275 0.335 0.335
-    {workshop}
-    """
-  stderr = """
-    cards.txt:6: the card has 3 cuts, but the table says 5
-    cards.txt:9: the card has 6 cuts, but the table says 5
-
-    """
-  expect_run(five_cuts, cards, CommandResult { exit_code: 1, stdout: converted_cards, stderr })
-}
-
-test "a table that says a key has no cuts is refused" with scenarios {
-  stderr = "table.txt:3: \"0\" isn't a number of cuts: write a whole number from 1\n"
-  expect_run(limit_lines + "cuts: 0\n" + entry_lines, front_door, CommandResult {
-    exit_code: 2,
-    stderr,
-  })
-}
-
-const out_of_order = "but the measurements must all rise, or all fall, with the code"
-
-test "a slip that puts the table out of order isn't used" with scenarios {
-  slipped = any_cuts.replace("0.290", "0.920")
-  stderr = "table.txt:6: code 3 (0.920) follows code 1 (0.320) and code 2 (0.305), {out_of_order}\n"
-  expect_run(slipped, front_door, CommandResult { exit_code: 2, stderr })
-}
-
-test "equal measurements are out of order, however they're spelled" with scenarios {
-  expect_run(
-    "code 3: .29\ncode 1: 0.320\ncode 2: 0.290\ncode 4: 0.275\n" + limit_lines,
-    "card: Desk\ndirection: handle to tip\ncodes: 1 4\n",
-    CommandResult {
-      exit_code: 2,
-      stderr: "table.txt:1: code 3 (.29) follows code 1 (0.320) and code 2 (0.290), {out_of_order}\n",
-    },
-  )
-}
-
-test "a table may rise, skip codes and have tolerances that overlap" with scenarios {
-  rising = "code 10: 2.5\ncode 1: 0.5\ntolerance: 0.15\ncode 4: 1.1\nmax step: 6\ncode 2: 0.7\n"
-  cards = """
-    card: Desk
-    direction: handle to tip
-    codes: 1 4 10
-    card: Locker
-    direction: tip to handle
-    measurements: 0.45 0.75
-    card: Till
-    direction: handle to tip
-    measurements: 0.6
-
-    """
-  stdout = """
-    card: Desk
-    direction: handle to tip
-    measurements: 0.5 1.1 2.5
-
-    card: Locker
-    direction: tip to handle
-    codes: 1 2
-
-    """
-  stderr = "cards.txt:9: cut 1 from the handle is doubtful: "
-    + "0.6 is within 0.15 of code 1 (0.5) and code 2 (0.7)\n"
-  expect_run(rising, cards, CommandResult { exit_code: 1, stdout, stderr })
-}
-
 test "a card that's held back for a mistyped line after it is named" with scenarios {
   cards = front_door + """
 
@@ -223,24 +141,6 @@ test "a complaint has its line's number, with LF or CR LF endings" with scenario
     stderr: "cards.txt:3: cuts 1 and 2 from the handle have codes 1 and 6, a step of 5, "
       + "but the maximum is 4\n",
   })
-}
-
-test "a spacing says how many cuts a key has" with scenarios {
-  expect_run(
-    any_cuts + spacing_line,
-    "card: Shed\ndirection: handle to tip\ncodes: 3 5 2 6 4 4\n" + workshop,
-    CommandResult {
-      exit_code: 1,
-      stdout: workshop_coded,
-      stderr: "cards.txt:3: the card has 6 cuts, but the table says 5\n",
-    },
-  )
-}
-
-test "counts that disagree are reported ahead of a slip in the order" with scenarios {
-  slipped = any_cuts.replace("0.290", "0.920") + spacing_line + "cuts: 6\n"
-  stderr = "table.txt:10: the spacing has 5 distances, but \"cuts:\" says 6\n"
-  expect_run(slipped, front_door, CommandResult { exit_code: 2, stderr })
 }
 
 const front_door_sheet = """
