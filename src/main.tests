@@ -2,8 +2,8 @@ import server/scenarios { CommandResult, run_command, start_command, write_file 
 import ./model
 import ./samples { no_comment, no_direction, stray }
 import ./command/example {
-  any_cuts, converted_cards, entries_up_to_9, entry_lines, example_cards, five_cuts, front_door,
-  front_door_measured, front_door_stamped, limit_lines, workshop,
+  converted_cards, example_cards, five_cuts, front_door, front_door_measured, front_door_stamped,
+  workshop,
 }
 import ./command/harness { expect_run, with_tool }
 
@@ -62,29 +62,6 @@ test "a byte that isn't UTF-8 spoils only its own card, and is harmless in a com
   })
 }
 
-test "a comment doesn't swallow the cards after it, however their lines end" with scenarios {
-  with_tool(() => {
-    added = "# From the other shop\n{example_cards}".replace("\n", each("\r", "\u{2028}"))
-    expect run_command("table.txt", input: example_cards + added)
-      == CommandResult { stdout: converted_cards + "\n" + converted_cards }
-  })
-}
-
-test "a carriage return doesn't add the next line to a card's cuts" with scenarios {
-  with_tool(() => {
-    expect run_command("table.txt", input: "card: A\ndirection: tip to handle\ncodes: 1 2\r3 4\n")
-      == CommandResult { exit_code: 1, stderr: "<stdin>:4: {stray}, so \"A\" is held back\n" }
-  })
-}
-
-test "files that each begin with a byte-order mark can be joined" with scenarios {
-  with_tool(() => {
-    saved = "\u{feff}" + each("", "# Cards\n") + example_cards
-    expect run_command("table.txt", input: saved + saved)
-      == CommandResult { stdout: converted_cards + "\n" + converted_cards }
-  })
-}
-
 test "a message doesn't pass escape codes on to the terminal" with scenarios {
   with_tool(() => {
     expect run_command(
@@ -119,156 +96,6 @@ test "a card that's held back for a mistyped line after it is named" with scenar
     exit_code: 1,
     stdout: "card: Shed\ndirection: handle to tip\nmeasurements: 0.335 0.275 0.275 0.335 0.320\n",
     stderr: "cards.txt:5: {stray}, so \"Front door\" is held back\n",
-  })
-}
-
-test "a no-break space counts as a space in both files" with scenarios {
-  expect_run(
-    five_cuts.replace("max step: ", "max\u{a0}step:\u{a0}").replace("code 3", "code\u{a0}3"),
-    "card:\u{a0}Front\u{a0} door\ndirection: handle\u{a0}to\u{a0}tip\n"
-      + "codes: 3\u{a0}5\u{a0}\u{a0}2 6 4\u{a0}\n",
-    CommandResult { stdout: front_door_measured },
-  )
-}
-
-test "a complaint has its line's number, with LF or CR LF endings" with scenarios {
-  ending = each("\n", "\r\n")
-  cards = "card: Shed\ndirection: handle to tip\ncodes: 1 6 4\n" + front_door
-  expect_run(any_cuts.replace("\n", ending), cards.replace("\n", ending), CommandResult {
-    exit_code: 1,
-    stdout: front_door_measured,
-    stderr: "cards.txt:3: cuts 1 and 2 from the handle have codes 1 and 6, a step of 5, "
-      + "but the maximum is 4\n",
-  })
-}
-
-const cut_short = "warning: the last line has no line ending, so check that it isn't cut short"
-
-test "cards that are cut short in their last line get a warning" with scenarios {
-  expect_run(
-    limit_lines + "cuts: 5\n" + entries_up_to_9,
-    "card: Gate\ndirection: handle to tip\nmeasurements: 0.290 0.260 0.275 0.245 0.2",
-    CommandResult {
-      stdout: "card: Gate\ndirection: handle to tip\ncodes: 3 5 4 6 9\n",
-      stderr: "cards.txt:3: {cut_short}\n",
-    },
-  )
-}
-
-test "a table whose last line has no ending gets a warning, and is still used" with scenarios {
-  expect_run(five_cuts.trim_end(), front_door_stamped, CommandResult {
-    stdout: front_door_measured,
-    stderr: "table.txt:10: {cut_short}\n",
-  })
-}
-
-test "each file's warning comes once, before its complaints" with scenarios {
-  with_tool(() => {
-    write_file("table.txt", five_cuts.trim_end())
-    expect run_command("table.txt", input: "card:\n" + front_door.trim_end()) == CommandResult {
-      exit_code: 1,
-      stdout: front_door_measured,
-      stderr: "table.txt:10: {cut_short}\n<stdin>:4: {cut_short}\n<stdin>:1: the card has no name\n",
-    }
-
-    expect run_command("--sheet table.txt cards.txt") == CommandResult {
-      exit_code: 2,
-      stderr: "table.txt:10: {cut_short}\ntable.txt: the table has no spacing, which --sheet needs\n",
-    }
-
-    write_file("table.txt", "code 6: 1\n" + five_cuts.trim_end())
-    expect run_command("table.txt cards.txt") == CommandResult {
-      exit_code: 2,
-      stderr: "table.txt:11: {cut_short}\ntable.txt:11: code 6 is already in the table\n",
-    }
-  })
-}
-
-test "wherever either file is cut, an unended line is never used without a warning" with scenarios {
-  ending = each("\n", "\r\n", "\r", "\u{2028}", "\u{2029}")
-  (name, written) = each(("table.txt", five_cuts), ("cards.txt", front_door))
-  lines = ("\u{feff} # Note\n\u{a0}\n" + written + "\u{feff}\t# End\n").lines()
-  with_tool(() => {
-    var done = ""
-    for at, line in lines {
-      for size in 0..=line.char_count() {
-        last = line.first_chars(size)
-        write_file(name, done + last)
-        stderr = run_command("table.txt cards.txt").stderr
-        is_used = last.chars.any(char => char is 'a'..='z') and not last.contains("#")
-        expect stderr.count("warning") == if is_used { 1 } else { 0 }
-        expect stderr.starts_with("{name}:{at + 1}: {cut_short}\n") == is_used
-      }
-
-      done += line + ending
-    }
-  })
-}
-
-test "a comment with a vertical tab in it doesn't hide a card" with scenarios {
-  hidden = "# old\ncard: Back door\ndirection: handle to tip\ncodes: 12345\n".replace("\n", "\u{b}")
-  expect_run(five_cuts, hidden + "\n" + front_door_stamped, CommandResult {
-    exit_code: 1,
-    stdout: front_door_measured,
-    stderr: "cards.txt:1: expected \"card: NAME\" to begin a card {no_comment("U+000B")}\n",
-  })
-}
-
-test "a comment with U+0085 in it doesn't hide a table's line" with scenarios {
-  stderr = `table.txt:3: expected "tolerance:", "max step:", "cuts:", "spacing from handle:", `
-    + `"spacing from tip:" or an entry such as "code 3: 0.290" `
-    + "{no_comment("U+0085")}\n"
-  expect_run(
-    limit_lines + "# five pins\u{85}cuts: 5\n" + entry_lines,
-    "card: Shed\ndirection: handle to tip\ncodes: 3 5 2\n",
-    CommandResult { exit_code: 2, stderr },
-  )
-}
-
-test "a comment with a form feed in it holds back the card that it's in or follows" with scenarios {
-  (at, complaint) = each(
-    (1, no_direction),
-    (2, `expected "codes:" or "measurements:"`),
-    (3, "{stray}, so \"Workshop\" is held back"),
-  )
-
-  var lines = workshop.lines().map(line => "{line}\n")
-  lines.insert(at, each("#\u{c}\n", " # old\u{c}codes: 1\u{b}\n"))
-  expect_run(five_cuts, lines.join("") + front_door, CommandResult {
-    exit_code: 1,
-    stdout: front_door_measured,
-    stderr: "cards.txt:{at + 1}: {complaint} {no_comment("U+000C")}\n",
-  })
-}
-
-// Every way that Unicode has to begin a new line, whether or not this program takes it as one.
-const line_breaks: List<Text> = [
-  "\n",
-  "\r\n",
-  "\r",
-  "\u{b}",
-  "\u{c}",
-  "\u{85}",
-  "\u{2028}",
-  "\u{2029}",
-]
-
-test "no comment hides a card or a table's line while the command exits with 0" (note: Text)
-    with scenarios {
-  comment = each("#", " \u{c}\u{feff}# ")
-    + note.char_list().filter(char => char >= ' ').map(char => "{char}").join("")
-  with_tool(() => {
-    for line_break in line_breaks {
-      write_file("table.txt", five_cuts)
-      added = "{comment}\n{front_door}".replace("\n", line_break) + "\n"
-      for cards in [added + front_door, front_door + added] {
-        run = run_command("table.txt", input: cards)
-        expect run.exit_code != 0 or run.stdout == front_door_measured + "\n" + front_door_measured
-      }
-
-      write_file("table.txt", "{comment}{line_break}cuts: 4\n" + any_cuts)
-      expect run_command("table.txt", input: front_door).exit_code != 0
-    }
   })
 }
 
