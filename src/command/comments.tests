@@ -81,3 +81,12 @@ test "no comment hides a card or a table's line while the command exits with 0" 
     }
   })
 }
+
+test "a form feed spoils a comment only after its #" with scenarios {
+  cards = "card: Shed\ndirection: handle to tip\ncodes: 12345\n# page\u{c}2\n\u{c}# page 3\n"
+  expect_run(five_cuts, cards + front_door_stamped, CommandResult {
+    exit_code: 1,
+    stdout: front_door_measured,
+    stderr: "cards.txt:4: {stray}, so \"Shed\" is held back {no_comment("U+000C")}\n",
+  })
+}

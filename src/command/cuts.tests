@@ -34,3 +34,21 @@ test "a spacing says how many cuts a key has" with scenarios {
     },
   )
 }
+
+test "a cut may be at the edge of the tolerance, but no further" with scenarios {
+  cards = """
+    card: At the edge
+    direction: tip to handle
+    measurements: 0.337 0.273 0.333 0.277 0.243
+    card: Past it
+    direction: tip to handle
+    measurements: 0.337 0.272999999 0.333 0.277 0.243
+
+    """
+  expect_run(five_cuts, cards, CommandResult {
+    exit_code: 1,
+    stdout: "card: At the edge\ndirection: tip to handle\ncodes: 0 4 0 4 6\n",
+    stderr: "cards.txt:6: cut 2 from the tip is doubtful: "
+      + "0.272999999 isn't within 0.002 of any table entry\n",
+  })
+}

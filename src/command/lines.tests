@@ -1,5 +1,5 @@
 // Files from other editors, with their own line endings, marks and spaces.
-import server/scenarios { CommandResult, run_command }
+import server/scenarios { CommandResult, run_command, write_file }
 import ../samples { stray }
 import ./example {
   any_cuts, converted_cards, example_cards, five_cuts, front_door, front_door_measured,
@@ -39,4 +39,17 @@ test "a no-break space counts as a space in both files" with scenarios {
       + "codes: 3\u{a0}5\u{a0}\u{a0}2 6 4\u{a0}\n",
     CommandResult { stdout: front_door_measured },
   )
+}
+
+test "lines are numbered through any mix of endings and byte-order marks" with scenarios {
+  input = "\u{feff}# Old shop\rcard: Front door\rdirection: handle to tip\rcodes: 35264\r\n"
+    + "\u{feff}card: Shed\u{2028}direction: tip to handle\u{2029}codes: 1 2 3 4 7\n"
+  with_tool(() => {
+    write_file("table.txt", five_cuts)
+    expect run_command("table.txt -", input: input) == CommandResult {
+      exit_code: 1,
+      stdout: front_door_measured,
+      stderr: "<stdin>:7: cut 5 from the tip has code 7, which isn't in the table\n",
+    }
+  })
 }

@@ -1,8 +1,8 @@
 // Codes that are run together, as they're stamped on a key.
 import server/scenarios { CommandResult }
 import ./example {
-  any_cuts, entries_up_to_9, five_distances, front_door, front_door_measured, front_door_stamped,
-  spacing_line, workshop, workshop_coded,
+  any_cuts, entries_up_to_9, entry_lines, five_distances, front_door, front_door_measured,
+  front_door_stamped, limit_lines, spacing_line, workshop, workshop_coded,
 }
 import ./harness { expect_run }
 
@@ -175,4 +175,19 @@ test "a table that says how many cuts a key has settles a stamped bitting" with 
       stdout: "card: Desk\ndirection: handle to tip\nmeasurements: 0.290 0.320 0.335 0.275 0.305\n",
     },
   )
+}
+
+test "with a spacing of two cuts, 10 is two cuts even if the table has a code 10" with scenarios {
+  table = limit_lines + "spacing from tip: 0.2 0.35\n" + entry_lines + "code 10: 0.185\n"
+  cards = "card: Cam lock\ndirection: handle to tip\ncodes: 10\n"
+  stdout = """
+    sheet: Cam lock
+    gauged: handle to tip
+    rows: tip to handle, the reverse of the card
+    from tip  depth  code  card cut
+    0.2       0.335  0     2
+    0.35      0.320  1     1
+
+    """
+  expect_run(table, cards, CommandResult { stdout }, "--sheet")
 }

@@ -56,3 +56,26 @@ test "each of several mistyped cards is mentioned once" with scenarios {
   cards = mistyped + mistyped + front_door + mistyped + mistyped + "# old\u{b}\n"
   expect_run(five_cuts, cards, CommandResult { exit_code: 1, stderr })
 }
+
+test "only the first stray line names the card that's held back" with scenarios {
+  cards = """
+    card: Shed
+    direction: handle to tip
+    codes: 12345
+    crad: Gate
+    direction: tip to handle
+    Measurements: 0.320 0.320 0.320 0.320 0.320
+
+    # spare
+    cadr: Till
+    direction: handle to tip
+    codes: 11111
+    {front_door_stamped}
+    """
+  stderr = """
+    cards.txt:4: {stray}, so "Shed" is held back
+    cards.txt:9: {stray}
+
+    """
+  expect_run(five_cuts, cards, CommandResult { exit_code: 1, stdout: front_door_measured, stderr })
+}

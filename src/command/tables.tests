@@ -1,6 +1,9 @@
 // Which tables are used, and what's said about the rest.
 import server/scenarios { CommandResult, run_command, write_file }
-import ./example { any_cuts, entry_lines, example_table, front_door, limit_lines, spacing_line }
+import ./example {
+  any_cuts, entry_lines, example_table, five_cuts, five_distances, front_door, front_door_stamped,
+  limit_lines, spacing_line,
+}
 import ./harness { expect_run, with_tool }
 
 const out_of_order = "but the measurements must all rise, or all fall, with the code"
@@ -71,4 +74,22 @@ test "a table may rise, skip codes and have tolerances that overlap" with scenar
   stderr = "cards.txt:9: cut 1 from the handle is doubtful: "
     + "0.6 is within 0.15 of code 1 (0.5) and code 2 (0.7)\n"
   expect_run(rising, cards, CommandResult { exit_code: 1, stdout, stderr })
+}
+
+test "a repeat is refused before its value is read, and ahead of any later mistake" with scenarios {
+  (table, complaint) = each(
+    (five_cuts + "MAX  Step: x\n", `11: "max step" was already given on line 2`),
+    (
+      five_distances + "spacing from tip: 0.2 0.4 0.6 0.8 1.0\n",
+      "11: the spacing was already given on line 3",
+    ),
+    (
+      "tolerance: 0.002\n" + entry_lines + "code 2: 0.305\ncuts: 0\n",
+      "9: code 2 is already in the table",
+    ),
+  )
+  expect_run(table, front_door_stamped, CommandResult {
+    exit_code: 2,
+    stderr: "table.txt:{complaint}\n",
+  })
 }
