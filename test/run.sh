@@ -1,44 +1,29 @@
 #!/bin/sh
 # Tests the output and exit codes of the built program, $PROGRAM. It runs in an empty folder.
 set -eu
+. "$(dirname "$0")/helpers.sh"
 
-# Runs a command, saves what it prints in the files out and err, and checks its exit code.
-expect_exit() {
-  expected_code=$1
-  shift
-  code=0
-  "$@" > out 2> err || code=$?
-  if [ "$code" != "$expected_code" ]; then
-    echo "$*: expected exit code $expected_code, but got $code: $(cat err)"
-    exit 1
-  fi
-}
-
-expect_text() {
-  grep -qF -- "$2" "$1" || { echo "expected '$2' in $1, but got: $(cat "$1")"; exit 1; }
-}
-
-printf 'tolerance: 0.002\nmax step: 1\ncode 1: 0.320\ncode 2: 0.305\ncode 3: 0.290\n' > blank
+printf 'tolerance: 0.002\nmax step: 1\ncode 1: 0.320\ncode 2: 0.305\ncode 3: 0.290\n' > table
 printf 'card: A\ndirection: tip to handle\ncodes: 1 2 3\n' > cards
 printf 'card: A\ndirection: tip to handle\nmeasurements: 0.320 0.305 0.290\n' > expected
-expect_exit 0 "$PROGRAM" blank cards
+expect_exit 0 "$PROGRAM" table cards
 diff expected out
 
 # The output is a card too, and converts back.
-"$PROGRAM" blank cards | "$PROGRAM" blank | diff cards -
+"$PROGRAM" table cards | "$PROGRAM" table | diff cards -
 
 printf 'card: A\ndirection: tip to handle\ncodes: 2 1 3\n' > steep
-expect_exit 1 "$PROGRAM" blank steep
+expect_exit 1 "$PROGRAM" table steep
 expect_text err 'steep:3: cuts 2 and 3 from the tip'
 diff /dev/null out
 
 # A complaint is still made if the other cards can't be written.
 cat cards steep > mixed
-expect_exit 3 sh -c '"$PROGRAM" blank mixed 1< /dev/null'
+expect_exit 3 sh -c '"$PROGRAM" table mixed 1< /dev/null'
 expect_text err 'mixed:6: cuts 2 and 3 from the tip'
 expect_text err 'the output is incomplete'
 
-expect_exit 2 "$PROGRAM" blank missing
+expect_exit 2 "$PROGRAM" table missing
 expect_text err 'no such file or folder'
 
 expect_exit 0 "$PROGRAM" --help
