@@ -4,12 +4,12 @@ Converts locksmiths' key cards from depth codes to measurements, or from measure
 can also print a cutting sheet for each card, which says where each cut goes.
 
     stet release -o out/bitting
-    out/bitting examples/blank.txt examples/cards.txt
+    out/bitting examples/table.txt examples/cards.txt
 
 The first file is the blank's table. The second has the cards, which come from standard input if
 it's left out. The output is made of cards too, so it can be converted back:
 
-    out/bitting examples/blank.txt examples/cards.txt | out/bitting examples/blank.txt
+    out/bitting examples/table.txt examples/cards.txt | out/bitting examples/table.txt
 
 ## The table
 It gives the tolerance, the maximum step and each code's measurement, once each and in any order.
@@ -55,7 +55,7 @@ spaces between the cuts. A file can have any number of cards, of either kind.
     direction: tip to handle
     measurements: 0.321 0.289 .260 0.277 0.335
 
-With examples/blank.txt, those become:
+With examples/table.txt, those become:
 
     card: Front door
     direction: handle to tip
@@ -100,7 +100,7 @@ exceptions, unless `cuts:` or the spacing says 2 or more:
   still converts.
 
 ## Sheets
-    out/bitting --sheet examples/blank.txt examples/cards.txt
+    out/bitting --sheet examples/table.txt examples/cards.txt
 
 With `--sheet`, each converted card is printed as a cutting sheet, with a blank line between sheets.
 This is the Workshop card's:
@@ -132,7 +132,7 @@ says so and exits with 2, before the cards are read.
 A card with a mistake isn't printed, but the others are. Messages go to standard error, and count
 cuts from 1 at the end where the card starts.
 
-    $ out/bitting examples/blank.txt examples/mistakes.txt
+    $ out/bitting examples/table.txt examples/mistakes.txt
     examples/mistakes.txt:2: expected "direction: handle to tip" or "direction: tip to handle", since a guess could produce a backward key
     examples/mistakes.txt:6: cut 1 from the handle is doubtful: 0.298 isn't within 0.002 of any table entry
     examples/mistakes.txt:6: cuts 2 and 3 from the handle have codes 1 and 6, a step of 5, but the maximum is 4

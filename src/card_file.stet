@@ -2,7 +2,7 @@
 //
 // The order is fixed so that a direction written above a card can't be taken for that of the card
 // before it.
-import ./blank { Blank }
+import ./table { Table }
 import ./card { Card, Cuts, Direction, Name }
 import ./fields { Field, Mistake }
 import ./numbers { Code }
@@ -38,27 +38,27 @@ spec fn is_run_of_digits(field: Field) -> Bool {
 }
 
 // The word is a code of the table, and the table allows a key of one cut.
-pub spec fn is_whole_key(blank: Blank, word: [u8]) -> Bool {
-  (blank.cut_count is none or blank.cut_count == 1)
+pub spec fn is_whole_key(table: Table, word: [u8]) -> Bool {
+  (table.cut_count is none or table.cut_count == 1)
     and numbers.is_code(word)
     and word.parse_digits(10) is some(code)
-    and blank.depths.has(code)
+    and table.depths.has(code)
 }
 
 // The line is a stamped bitting that could be more than one key: it has one of the table's codes
 // above 9 in it, and there's no number of cuts to settle whether that's meant.
-pub spec fn is_ambiguous(blank: Blank, field: Field) -> Bool {
+pub spec fn is_ambiguous(table: Table, field: Field) -> Bool {
   words = field.value.word_list()
   is_run_of_digits(field)
-    and blank.cut_count is none
-    and not is_whole_key(blank, words[0])
-    and blank.has_long_code_in(words[0])
+    and table.cut_count is none
+    and not is_whole_key(table, words[0])
+    and table.has_long_code_in(words[0])
 }
 
 // How each of a line's cuts is spelled: as a digit of a stamped bitting, or else as a word.
-pub spec fn cut_words(blank: Blank, field: Field) -> List<List<u8>> {
+pub spec fn cut_words(table: Table, field: Field) -> List<List<u8>> {
   words = field.value.word_list()
-  if is_run_of_digits(field) and not is_whole_key(blank, words[0]) {
+  if is_run_of_digits(field) and not is_whole_key(table, words[0]) {
     words[0].map(digit => [digit])
   } else {
     words
@@ -66,8 +66,8 @@ pub spec fn cut_words(blank: Blank, field: Field) -> List<List<u8>> {
 }
 
 // The field is a line of cuts, and gives these cuts: all of them, and in this order.
-pub spec fn lists(blank: Blank, field: Field, cuts: Cuts) -> Bool {
-  field.label.equals_no_case_ascii(cuts.label()) and cut_words(blank, field) == cuts.words()
+pub spec fn lists(table: Table, field: Field, cuts: Cuts) -> Bool {
+  field.label.equals_no_case_ascii(cuts.label()) and cut_words(table, field) == cuts.words()
 }
 
 spec fn begins_card(field: Field) -> Bool { field.label.equals_no_case_ascii("card") }
@@ -95,10 +95,10 @@ spec fn is_cuts_line(field: Field) -> Bool {
 
 // The first line that's wrong, or the last line of a card that ends early. It's none if the card is
 // well formed.
-pub spec fn line_at_fault(blank: Blank, lines: CardLines) -> Int? {
+pub spec fn line_at_fault(table: Table, lines: CardLines) -> Int? {
   if not is_name_line(lines[0]) or lines.size == 1 { return lines[0].line }
   if not is_direction_line(lines[1]) or lines.size == 2 { return lines[1].line }
-  if not is_cuts_line(lines[2]) or is_ambiguous(blank, lines[2]) { return lines[2].line }
+  if not is_cuts_line(lines[2]) or is_ambiguous(table, lines[2]) { return lines[2].line }
   if lines.size > 3 { lines[3].line } else { none }
 }
 
@@ -177,31 +177,31 @@ fn read_direction(field: Field) -> Direction {
 
 // Reads a lone word of digits as it's stamped on a key, with a cut for each digit. Returns none for
 // any other words, and fails if the word could be more than one key.
-fn read_stamped(blank: Blank, field: Field, words: [Str]) -> List<Code>? {
+fn read_stamped(table: Table, field: Field, words: [Str]) -> List<Code>? {
   [word] = words else return none
   if not word.bytes.all(byte => byte.is_digit()) { return none }
 
   // A key whose only cut is code 10 is printed as "codes: 10", and mustn't come back as two cuts.
-  allows_one_cut = blank.cut_count is none or blank.cut_count == 1
-  if allows_one_cut and numbers.read_code(word) is some(code) and blank.depths.has(code) {
+  allows_one_cut = table.cut_count is none or table.cut_count == 1
+  if allows_one_cut and numbers.read_code(word) is some(code) and table.depths.has(code) {
     return none
   }
 
   // With a number of cuts, a key that has a code above 9 has too many digits, and is refused later.
-  if blank.cut_count is none and blank.finds_long_code(word) {
+  if table.cut_count is none and table.finds_long_code(word) {
     fail field.mistake("\"{word}\" may have a code above 9 in it: write the codes with spaces")
   }
 
   word.bytes.map(digit => Code(digit - '0'))
 }
 
-fn read_cuts(blank: Blank, field: Field) -> Cuts {
-  claim succeeds == (is_cuts_line(field) and not is_ambiguous(blank, field))
+fn read_cuts(table: Table, field: Field) -> Cuts {
+  claim succeeds == (is_cuts_line(field) and not is_ambiguous(table, field))
   claim if fails mistake { mistake.line == field.line }
 
   words = field.value.words().list()
   cuts: Cuts = if field.is_labeled("codes") {
-    :codes(read_stamped(blank, field, words) else words.map(word => field.code(word)))
+    :codes(read_stamped(table, field, words) else words.map(word => field.code(word)))
   } else if field.is_labeled("measurements") {
     :measurements(words.map(word => field.measurement(word)))
   } else {
@@ -213,27 +213,27 @@ fn read_cuts(blank: Blank, field: Field) -> Cuts {
 }
 
 // Fails with the card's first mistake.
-pub fn read(blank: Blank, lines: CardLines) -> ReadCard {
+pub fn read(table: Table, lines: CardLines) -> ReadCard {
   // A direction is never guessed, and no other line of the card could contradict it.
   claim if succeeds { lines.size == 3 and states(lines[1], result.card.direction) }
 
   // The name and the cuts are those that were written.
   claim if succeeds {
-    result.card.name == lines[0].value and lists(blank, lines[2], result.card.cuts)
+    result.card.name == lines[0].value and lists(table, lines[2], result.card.cuts)
   }
 
   claim if succeeds { result.cuts_line == lines[2].line }
 
   // A well-formed card is always read, and the complaint about any other points to the right line.
   claim never panics
-  claim succeeds == (line_at_fault(blank, lines) is none)
-  claim if fails mistake { mistake.line == line_at_fault(blank, lines) }
+  claim succeeds == (line_at_fault(table, lines) is none)
+  claim if fails mistake { mistake.line == line_at_fault(table, lines) }
 
   name = read_name(lines[0])
   direction_field = lines.get(1) else fail lines[0].mistake("{expected_direction} after this line")
   direction = read_direction(direction_field)
   cuts_field = lines.get(2) else fail direction_field.mistake("{expected_cuts} after this line")
-  cuts = read_cuts(blank, cuts_field)
+  cuts = read_cuts(table, cuts_field)
   if lines.get(3) is some(extra) {
     fail extra.mistake("{expected_next_card}, so \"{name}\" is held back")
   }

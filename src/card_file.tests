@@ -1,20 +1,20 @@
 import ./fields
-import ./blank { CutCount }
-import ./samples { measured, no_direction, sample_blank, stray }
+import ./table { CutCount }
+import ./samples { measured, no_direction, sample_table, stray }
 
 const card_start = "card: A\ndirection: tip to handle\n"
 
-fn blank_with(codes: [Code], cut_count: CutCount? = none) -> Blank {
-  Blank {
-    ..sample_blank(cut_count: cut_count),
+fn table_with(codes: [Code], cut_count: CutCount? = none) -> Table {
+  Table {
+    ..sample_table(cut_count: cut_count),
     depths: Map.of(codes, code => (code, measured("1"))),
   }
 }
 
 // Gives each card as it would be written, or else its mistake.
-fn outcomes(text: Str, blank: Blank = sample_blank()) -> List<Text> {
+fn outcomes(text: Str, table: Table = sample_table()) -> List<Text> {
   split(fields.read(text)).map(lines => {
-    read(blank, lines).card.text() catch mistake { "{mistake.line else 0}: {mistake.message}" }
+    read(table, lines).card.text() catch mistake { "{mistake.line else 0}: {mistake.message}" }
   })
 }
 
@@ -43,8 +43,8 @@ test "a card that's written reads back the same" (
   codes = [first] + rest
   cuts = each(Cuts.codes(codes), Cuts.measurements(codes.map(code => measured("0.{code % 1000}"))))
   written = Card { name: "A", direction, cuts }
-  blank = blank_with(codes, each(none, codes.size))
-  expect split(fields.read(written.text())).map(lines => read(blank, lines).card) == [written]
+  table = table_with(codes, each(none, codes.size))
+  expect split(fields.read(written.text())).map(lines => read(table, lines).card) == [written]
 }
 
 test "each digit of a lone word is a cut, however many there are" {
@@ -77,20 +77,20 @@ test "a lone word stays whole only if it could be a key of one cut" {
     ("010", 1, "0 1 0"),
     ("01", 1, "0 1"),
   )
-  expect outcomes(card_start + "codes: {word}", blank_with([0, 1, 10], cut_count))
+  expect outcomes(card_start + "codes: {word}", table_with([0, 1, 10], cut_count))
     == [card_start + "codes: {cuts}\n"]
 }
 
 test "a code above 9 is found anywhere in a lone word, however long either is" {
   code = each(10, 207, Int.max_value())
   word = each("0{code}", "{code}0", "3{code}42", "9".repeat(30) + "{code}")
-  expect outcomes(card_start + "codes: {word}", blank_with([0, 1, code]))
+  expect outcomes(card_start + "codes: {word}", table_with([0, 1, code]))
     == ["3: \"{word}\" may have a code above 9 in it: write the codes with spaces"]
 }
 
 test "part of a code above 9, or a code below 10 after a 0, is no reason to refuse a word" {
   (word, cuts) = each(("120", "1 2 0"), ("007", "0 0 7"), ("2007", "2 0 0 7"))
-  expect outcomes(card_start + "codes: {word}", blank_with([0, 7, 207]))
+  expect outcomes(card_start + "codes: {word}", table_with([0, 7, 207]))
     == [card_start + "codes: {cuts}\n"]
 }
 

@@ -1,5 +1,5 @@
 // Converts a card's codes to measurements, or its measurements to codes, or says why it can't.
-import ./blank { Blank }
+import ./table { Table }
 import ./card { Card, Cuts }
 import ./numbers { Code, Measurement }
 
@@ -13,26 +13,26 @@ pub type Fault =
 pub type Outcome = converted(Card) | refused(List<Fault>)
 
 // The card has a cut at this position, which stands for this code of the table.
-spec fn has_code(blank: Blank, cuts: Cuts, at: Int, code: Code) -> Bool {
+spec fn has_code(table: Table, cuts: Cuts, at: Int, code: Code) -> Bool {
   0 <= at < cuts.count() and match cuts {
-    :codes(codes) => codes[at] == code and blank.depths.has(code)
-    :measurements(measurements) => blank.fits_only(code, measurements[at].length)
+    :codes(codes) => codes[at] == code and table.depths.has(code)
+    :measurements(measurements) => table.fits_only(code, measurements[at].length)
   }
 }
 
 // The card really has this fault.
-spec fn has_fault(blank: Blank, cuts: Cuts, fault: Fault) -> Bool {
+spec fn has_fault(table: Table, cuts: Cuts, fault: Fault) -> Bool {
   match fault {
     :wrong_count(found, wanted) =>
-      found == cuts.count() and blank.cut_count == wanted and found != wanted
+      found == cuts.count() and table.cut_count == wanted and found != wanted
     :unknown_code(at, code) =>
-      cuts is :codes(codes) and codes.get(at) == code and not blank.depths.has(code)
+      cuts is :codes(codes) and codes.get(at) == code and not table.depths.has(code)
     :doubtful(at, measured) => cuts is :measurements(measurements)
       and measurements.get(at) == measured
-      and every code, _ in blank.depths { not blank.fits_only(code, measured.length) }
-    :too_steep(at, from, to) => has_code(blank, cuts, at, from)
-      and has_code(blank, cuts, at + 1, to)
-      and (from - to).abs() > blank.max_step
+      and every code, _ in table.depths { not table.fits_only(code, measured.length) }
+    :too_steep(at, from, to) => has_code(table, cuts, at, from)
+      and has_code(table, cuts, at + 1, to)
+      and (from - to).abs() > table.max_step
   }
 }
 
@@ -50,52 +50,52 @@ spec fn is_in_order(faults: [Fault]) -> Bool {
 }
 
 // Returns none if there's no such cut, or the table doesn't settle its code.
-fn code_at(blank: Blank, cuts: Cuts, at: Size) -> Code? {
-  claim every code: Code { (result == code) == has_code(blank, cuts, at, code) }
+fn code_at(table: Table, cuts: Cuts, at: Size) -> Code? {
+  claim every code: Code { (result == code) == has_code(table, cuts, at, code) }
 
   match cuts {
-    :codes(codes) => if blank.depths.has(try codes.get(at)) { codes[at] } else { none }
-    :measurements(measurements) => blank.code_for(try measurements.get(at))
+    :codes(codes) => if table.depths.has(try codes.get(at)) { codes[at] } else { none }
+    :measurements(measurements) => table.code_for(try measurements.get(at))
   }
 }
 
 // A step is judged wherever both of its codes are known, even if another cut is doubtful.
-fn fault_at(blank: Blank, cuts: Cuts, at: Size) -> Fault? {
+fn fault_at(table: Table, cuts: Cuts, at: Size) -> Fault? {
   require at < cuts.count()
   claim every fault: Fault {
-    (result == fault) == (position(fault) == at and has_fault(blank, cuts, fault))
+    (result == fault) == (position(fault) == at and has_fault(table, cuts, fault))
   }
 
-  from = code_at(blank, cuts, at) else return match cuts {
+  from = code_at(table, cuts, at) else return match cuts {
     :codes(codes) => :unknown_code(at, codes[at])
     :measurements(measurements) => :doubtful(at, measurements[at])
   }
 
-  to = try code_at(blank, cuts, at + 1)
-  if blank.allows_step(from, to) { none } else { :too_steep(at, from, to) }
+  to = try code_at(table, cuts, at + 1)
+  if table.allows_step(from, to) { none } else { :too_steep(at, from, to) }
 }
 
-fn faults_of(blank: Blank, cuts: Cuts) -> List<Fault> {
-  claim every fault: Fault { result.has(fault) == has_fault(blank, cuts, fault) }
+fn faults_of(table: Table, cuts: Cuts) -> List<Fault> {
+  claim every fault: Fault { result.has(fault) == has_fault(table, cuts, fault) }
   claim is_in_order(result)
 
   var faults = List<Fault>()
-  if blank.cut_count is some(wanted) and cuts.count() != wanted {
+  if table.cut_count is some(wanted) and cuts.count() != wanted {
     faults.push(:wrong_count(cuts.count(), wanted))
   }
 
   for at in 0..cuts.count() {
     invariant every fault: Fault {
-      faults.has(fault) == (position(fault) < at and has_fault(blank, cuts, fault))
+      faults.has(fault) == (position(fault) < at and has_fault(table, cuts, fault))
     }
 
-    if fault_at(blank, cuts, at) is some(fault) { faults.push(fault) }
+    if fault_at(table, cuts, at) is some(fault) { faults.push(fault) }
   }
 
   faults
 }
 
-pub fn convert(blank: Blank, card: Card) -> Outcome {
+pub fn convert(table: Table, card: Card) -> Outcome {
   claim never panics
 
   // The name and the direction are kept, and each cut is converted in its place.
@@ -107,16 +107,16 @@ pub fn convert(blank: Blank, card: Card) -> Outcome {
 
   claim if result is :converted(output) and card.cuts is :codes(codes) {
     output.cuts is :measurements(measurements)
-      and every at in 0..codes.size { blank.depths.get(codes[at]) == measurements.get(at) }
+      and every at in 0..codes.size { table.depths.get(codes[at]) == measurements.get(at) }
   }
 
   claim if result is :converted(output) and card.cuts is :measurements(_) {
     output.cuts is :codes(codes)
-      and every at in 0..codes.size { has_code(blank, card.cuts, at, codes[at]) }
+      and every at in 0..codes.size { has_code(table, card.cuts, at, codes[at]) }
   }
 
   // The key has as many cuts as the table says.
-  claim if result is :converted(output) and blank.cut_count is some(count) {
+  claim if result is :converted(output) and table.cut_count is some(count) {
     output.cuts.count() == count
   }
 
@@ -124,7 +124,7 @@ pub fn convert(blank: Blank, card: Card) -> Outcome {
   claim if result is :converted(output) {
     every cuts in [card.cuts, output.cuts] {
       if cuts is :codes(codes) {
-        every at in 1..codes.size { (codes[at] - codes[at - 1]).abs() <= blank.max_step }
+        every at in 1..codes.size { (codes[at] - codes[at - 1]).abs() <= table.max_step }
       }
     }
   }
@@ -133,25 +133,25 @@ pub fn convert(blank: Blank, card: Card) -> Outcome {
   claim if result is :refused(faults) {
     faults.size > 0
       and is_in_order(faults)
-      and every fault: Fault { faults.has(fault) == has_fault(blank, card.cuts, fault) }
+      and every fault: Fault { faults.has(fault) == has_fault(table, card.cuts, fault) }
   }
 
-  faults = faults_of(blank, card.cuts)
+  faults = faults_of(table, card.cuts)
   if not faults.is_empty() { return :refused(faults) }
 
   // Every cut has a code, or it would have been a fault.
   prove if card.cuts is :codes(codes) {
-    every at, code in codes { not has_fault(blank, card.cuts, :unknown_code(at, code)) }
+    every at, code in codes { not has_fault(table, card.cuts, :unknown_code(at, code)) }
   }
 
   prove if card.cuts is :measurements(measurements) {
-    every at, measured in measurements { not has_fault(blank, card.cuts, :doubtful(at, measured)) }
+    every at, measured in measurements { not has_fault(table, card.cuts, :doubtful(at, measured)) }
   }
 
   cuts: Cuts = match card.cuts {
-    :codes(codes) => :measurements(codes.map(code => blank.depths[code]))
+    :codes(codes) => :measurements(codes.map(code => table.depths[code]))
     :measurements(measurements) => :codes(measurements.map(measured => {
-      blank.code_for(measured) else panic("a doubtful cut is a fault")
+      table.code_for(measured) else panic("a doubtful cut is a fault")
     }))
   }
 
@@ -165,21 +165,21 @@ pub fn convert(blank: Blank, card: Card) -> Outcome {
   }
 
   prove every at in 1..key.size {
-    not has_fault(blank, card.cuts, :too_steep(at - 1, key[at - 1], key[at]))
+    not has_fault(table, card.cuts, :too_steep(at - 1, key[at - 1], key[at]))
   }
 
   :converted(Card { ..card, cuts })
 }
 
 // Converting a card and then converting it back may be refused, but never gives a different key.
-pub proof fn round_trip_gives_the_same_key(blank: Blank, card: Card) {
+pub proof fn round_trip_gives_the_same_key(table: Table, card: Card) {
   require card.cuts is :codes(_)
-  claim if convert(blank, card) is :converted(there) and convert(blank, there) is :converted(back) {
+  claim if convert(table, card) is :converted(there) and convert(table, there) is :converted(back) {
     back == card
   }
 
   // If it's refused on the way back, that's only for a cut that fits a second entry too.
-  claim if convert(blank, card) is :converted(there) and convert(blank, there) is :refused(faults) {
+  claim if convert(table, card) is :converted(there) and convert(table, there) is :refused(faults) {
     every fault in faults { fault is :doubtful(_, _) }
   }
 }

@@ -6,7 +6,7 @@ import cli
 import io
 import printf
 import system
-import ./blank_file
+import ./table_file
 import ./fields { Mistake }
 import ./report { Form, Report }
 
@@ -46,11 +46,11 @@ const output_lost: u8 = 3
 // measurement that the card has. A sheet needs a spacing, and can't be read back as a card.
 data Options {
   sheet: Bool,             // print a cutting sheet in place of each converted card
-  blank: cli.File,         // the blank's table
+  table: cli.File,         // the blank's table
   cards: cli.FileOrDash?,  // the cards, which otherwise come from standard input
 }
 
-Options is cli.Cli { blank as "TABLE", cards as "CARDS" }
+Options is cli.Cli { table as "TABLE", cards as "CARDS" }
 
 // Bytes that aren't UTF-8 become U+FFFD, which is a mistake on any line but a comment.
 fn read_text(path: Path?) -> Text {
@@ -131,7 +131,7 @@ fn deliver(outcome: Report, file_name: Str) -> u8 {
 spec fn lacks_spacing() -> Bool {
   last cli.read<Options> returned given
     and given.sheet
-    and last blank_file.read returned read
+    and last table_file.read returned read
     and read.spacing is none
 }
 
@@ -139,26 +139,26 @@ fn main() -> u8 {
   // TABLE is read first, and then CARDS.
   claim before read_text(path) {
     last cli.read<Options> returned given
-      and path == if read_text.calls.size == 0 { given.blank.path() } else { given.cards?.path() }
+      and path == if read_text.calls.size == 0 { given.table.path() } else { given.cards?.path() }
   }
 
   // A mistake in the table is shown.
-  claim after blank_file.read(_) failed mistake { print_mistake(_, mistake) called }
+  claim after table_file.read(_) failed mistake { print_mistake(_, mistake) called }
 
   // Nothing is converted by a table whose measurements don't all rise, or all fall, with the code.
-  claim before report.convert_cards(key_blank, _, _) { key_blank.is_in_order() }
+  claim before report.convert_cards(table, _, _) { table.is_in_order() }
 
   // What's delivered is the conversion of the cards that were read, by the table that was read.
-  claim before blank_file.read(text) { read_text.calls.size == 1 and last read_text returned text }
-  claim before report.convert_cards(key_blank, text, _) {
+  claim before table_file.read(text) { read_text.calls.size == 1 and last read_text returned text }
+  claim before report.convert_cards(table, text, _) {
     read_text.calls.size == 2
       and last read_text returned text
-      and last blank_file.read returned read
-      and identical(read, key_blank)
+      and last table_file.read returned read
+      and identical(read, table)
   }
 
   // Each file gets any warning once, before it's used and so before its complaints.
-  claim before blank_file.read(text) { last warn_if_unended(_, text) returned _ }
+  claim before table_file.read(text) { last warn_if_unended(_, text) returned _ }
   claim before report.convert_cards(_, text, _) { last warn_if_unended(_, text) returned _ }
   claim before warn_if_unended(_, _) { warn_if_unended.calls.size < read_text.calls.size }
 
@@ -180,11 +180,11 @@ fn main() -> u8 {
 
   // A file that can't be used makes the exit code 2. Only that or a wrong command line holds back
   // all of the cards.
-  claim if read_text failed _ or blank_file.read failed _ { result == 2 }
+  claim if read_text failed _ or table_file.read failed _ { result == 2 }
   claim deliver called
     or cli.read failed _
     or read_text failed _
-    or blank_file.read failed _
+    or table_file.read failed _
     or lacks_spacing()
 
   // Any output that's lost makes the exit code 3. The command-line library would choose its own
@@ -202,20 +202,20 @@ fn main() -> u8 {
     return if e.reason is :help { print_help(e.help) } else { cli.report(e) }
   }
 
-  table_text = read_text(options.blank.path()) catch e {
+  table_text = read_text(options.table.path()) catch e {
     return io.report(cannot_start, "bitting: {e}")
   }
 
-  warn_if_unended(options.blank.text(), table_text)
-  key_blank = blank_file.read(table_text) catch mistake {
-    print_mistake(options.blank.text(), mistake)
+  warn_if_unended(options.table.text(), table_text)
+  table = table_file.read(table_text) catch mistake {
+    print_mistake(options.table.text(), mistake)
     return cannot_start
   }
 
   form: Form = if options.sheet { :sheet } else { :card }
-  if not report.can_print(key_blank, form) {
+  if not report.can_print(table, form) {
     message = "the table has no spacing, which --sheet needs"
-    print_mistake(options.blank.text(), Mistake { line: none, message })
+    print_mistake(options.table.text(), Mistake { line: none, message })
     return cannot_start
   }
 
@@ -226,5 +226,5 @@ fn main() -> u8 {
 
   cards_name = cards_file?.text() else "<stdin>"
   warn_if_unended(cards_name, cards_text)
-  deliver(report.convert_cards(key_blank, cards_text, form), cards_name)
+  deliver(report.convert_cards(table, cards_text, form), cards_name)
 }

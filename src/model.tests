@@ -153,25 +153,25 @@ fn Table.fitting(self, is_measured: Bool, cut: Int) -> List<Entry> {
 }
 
 // Returns the output's line of cuts, and the complaints that would hold it back.
-fn judge(blank: Table, is_measured: Bool, cuts: [Int], start: Str) -> (Text, List<Text>) {
-  fitting = cuts.map(cut => blank.fitting(is_measured, cut))
+fn judge(table: Table, is_measured: Bool, cuts: [Int], start: Str) -> (Text, List<Text>) {
+  fitting = cuts.map(cut => table.fitting(is_measured, cut))
   var line = if is_measured { "codes:" } else { "measurements:" }, complaints = List<Text>()
-  if (blank.cut_count else blank.spacing?.count) is some(count) and count != cuts.size {
+  if (table.cut_count else table.spacing?.count) is some(count) and count != cuts.size {
     has = if cuts.size == 1 { "1 cut" } else { "{cuts.size} cuts" }
     complaints.push("the card has {has}, but the table says {count}")
   }
 
-  tolerance = if blank.tolerance == 0 { "0" } else { inches(blank.tolerance) }
+  tolerance = if table.tolerance == 0 { "0" } else { inches(table.tolerance) }
   for at, entries in fitting {
     cut = "cut {at + 1} from the {start}"
     doubtful = "{cut} is doubtful: {inches(cuts[at])}"
     if entries is [Entry { code, depth }] {
       line += if is_measured { " {code}" } else { " {inches(depth)}" }
       if fitting.get(at + 1) is some([Entry { code: next, .. }])
-          and (next - code).abs() > blank.max_step {
+          and (next - code).abs() > table.max_step {
         complaints.push(
           "cuts {at + 1} and {at + 2} from the {start} have codes {code} and {next}, "
-            + "a step of {(next - code).abs()}, but the maximum is {blank.max_step}"
+            + "a step of {(next - code).abs()}, but the maximum is {table.max_step}"
         )
       }
     } else if not is_measured {
@@ -189,7 +189,7 @@ fn judge(blank: Table, is_measured: Bool, cuts: [Int], start: Str) -> (Text, Lis
 
 // A sheet's lines after its name, built a column at a time.
 fn sheet(
-  blank: Table,
+  table: Table,
   spacing: Spacing,
   starts_at_tip: Bool,
   is_measured: Bool,
@@ -201,7 +201,7 @@ fn sheet(
     order = "the reverse of the card"
   }
 
-  entries = numbers.map(number => blank.fitting(is_measured, cuts[number - 1])[0])
+  entries = numbers.map(number => table.fitting(is_measured, cuts[number - 1])[0])
   var columns: List<(Text, List<Text>)> = [
     ("from {end_name(spacing.starts_at_tip)}", spacing.distances()),
     ("depth", entries.map(entry => inches(entry.depth))),
@@ -225,10 +225,10 @@ fn sheet(
 }
 
 // Writes the samples as cards of three lines each, and says what the program should print.
-pub fn expected_run(blank: Table, samples: [Sample], wants_sheets: Bool) -> Run {
+pub fn expected_run(table: Table, samples: [Sample], wants_sheets: Bool) -> Run {
   var input = "", printed = List<Text>(), stderr = ""
-  codes = blank.card_codes()
-  refusal = blank.complaint(wants_sheets)
+  codes = table.card_codes()
+  refusal = table.complaint(wants_sheets)
   for at, sample in samples {
     drawn = ([sample.first] + sample.rest).map(cut => if sample.is_measured {
       Int(cut)
@@ -238,7 +238,7 @@ pub fn expected_run(blank: Table, samples: [Sample], wants_sheets: Bool) -> Run 
 
     words = drawn.map(cut => if sample.is_measured { inches(cut) } else { "{cut}" })
     written = words.join(if sample.is_stamped and not sample.is_measured { "" } else { " " })
-    cuts = if sample.is_measured { drawn } else { blank.codes_on(written) }
+    cuts = if sample.is_measured { drawn } else { table.codes_on(written) }
     cuts_line = "{if sample.is_measured { "measurements" } else { "codes" }}: {written}\n"
     place = "<stdin>:{3 * at + 3}"
     starts_at_tip = sample.starts_at_tip else {
@@ -251,16 +251,16 @@ pub fn expected_run(blank: Table, samples: [Sample], wants_sheets: Bool) -> Run 
     heading = "card: {at}\ndirection: {way_from(starts_at_tip)}\n"
     input += heading + cuts_line
     if refusal is not none { continue }
-    if not sample.is_measured and blank.is_ambiguous(written) {
+    if not sample.is_measured and table.is_ambiguous(written) {
       stderr += "{place}: \"{written}\" may have a code above 9 in it: write the codes with spaces\n"
       continue
     }
 
-    (line, complaints) = judge(blank, sample.is_measured, cuts, end_name(starts_at_tip))
+    (line, complaints) = judge(table, sample.is_measured, cuts, end_name(starts_at_tip))
     if complaints.is_empty() {
       printed.push(
-        if wants_sheets and blank.spacing is some(spacing) {
-          "sheet: {at}\n" + sheet(blank, spacing, starts_at_tip, sample.is_measured, cuts)
+        if wants_sheets and table.spacing is some(spacing) {
+          "sheet: {at}\n" + sheet(table, spacing, starts_at_tip, sample.is_measured, cuts)
         } else {
           "{heading}{line}\n"
         }

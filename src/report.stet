@@ -1,5 +1,5 @@
 // Converts a whole file of cards, and puts each fault into words.
-import ./blank { Blank, Spacing }
+import ./table { Table, Spacing }
 import ./card { Card, Direction }
 import ./card_file { CardLines }
 import ./conversion { Fault }
@@ -20,14 +20,14 @@ type Verdict = printed(Text) | rejected(List<Mistake>)
 
 fn length_text(length: Length) -> Text { length.text().without_trailing_zeros() }
 
-fn why_doubtful(blank: Blank, measured: Measurement) -> Text {
-  near = blank.codes_near(measured)
-  tolerance = length_text(blank.tolerance)
+fn why_doubtful(table: Table, measured: Measurement) -> Text {
+  near = table.codes_near(measured)
+  tolerance = length_text(table.tolerance)
   if near.is_empty() {
     return "{measured.written} isn't within {tolerance} of any table entry"
   }
 
-  "{measured.written} is within {tolerance} of {blank.entries_text(near)}"
+  "{measured.written} is within {tolerance} of {table.entries_text(near)}"
 }
 
 // The message begins with the fault's cut, or both cuts of a step, and the end they're counted
@@ -48,7 +48,7 @@ spec fn names(message: [u8], fault: Fault, direction: Direction) -> Bool {
 }
 
 // Cuts are numbered from 1, starting at the end where the card starts.
-fn describe(fault: Fault, blank: Blank, direction: Direction) -> Text {
+fn describe(fault: Fault, table: Table, direction: Direction) -> Text {
   claim names(result, fault, direction)
 
   counting = "from the {direction.start}"
@@ -57,14 +57,14 @@ fn describe(fault: Fault, blank: Blank, direction: Direction) -> Text {
       "the card has {found} {if found == 1 { "cut" } else { "cuts" }}, but the table says {wanted}"
     :unknown_code(at, code) => "cut {at + 1} {counting} has code {code}, which isn't in the table"
     :doubtful(at, measured) =>
-      "cut {at + 1} {counting} is doubtful: {why_doubtful(blank, measured)}"
+      "cut {at + 1} {counting} is doubtful: {why_doubtful(table, measured)}"
     :too_steep(at, from, to) => "cuts {at + 1} and {at + 2} {counting} have codes {from} and {to}, "
-      + "a step of {(from - to).abs()}, but the maximum is {blank.max_step}"
+      + "a step of {(from - to).abs()}, but the maximum is {table.max_step}"
   }
 }
 
 // A sheet can't be made without a spacing.
-pub fn can_print(blank: Blank, form: Form) -> Bool { form is :card or blank.spacing is not none }
+pub fn can_print(table: Table, form: Form) -> Bool { form is :card or table.spacing is not none }
 
 // Either a card or its conversion is in codes.
 fn codes_of(written: Card, converted: Card) -> List<Code> {
@@ -75,13 +75,13 @@ fn codes_of(written: Card, converted: Card) -> List<Code> {
 }
 
 // Gives one card's printed form, or else what's wrong with it.
-fn judge(blank: Blank, lines: CardLines, form: Form) -> Verdict {
-  proved require can_print(blank, form)
+fn judge(table: Table, lines: CardLines, form: Form) -> Verdict {
+  proved require can_print(table, form)
   claim if result is :rejected(mistakes) { mistakes.size > 0 }
 
   // A card that isn't well formed gets a complaint at the line that's at fault, and then only those
   // about stray lines.
-  claim if card_file.line_at_fault(blank, lines) is some(line) {
+  claim if card_file.line_at_fault(table, lines) is some(line) {
     result is :rejected(mistakes)
       and mistakes.size > 0
       and mistakes[0].line == line
@@ -89,12 +89,12 @@ fn judge(blank: Blank, lines: CardLines, form: Form) -> Verdict {
   }
 
   // Any other is printed as it was converted, or has each fault reported at its line of cuts.
-  claim if card_file.read(blank, lines) returns read {
-    match conversion.convert(blank, read.card) {
+  claim if card_file.read(table, lines) returns read {
+    match conversion.convert(table, read.card) {
       :converted(output) => result is :printed(text) and match form {
         :card => output.is_printed_as(text)
-        :sheet => blank.spacing is some(spacing)
-          and sheet.is_sheet(text, blank, spacing, read.card, codes_of(read.card, output))
+        :sheet => table.spacing is some(spacing)
+          and sheet.is_sheet(text, table, spacing, read.card, codes_of(read.card, output))
       }
       :refused(faults) => result is :rejected(mistakes)
         and mistakes.size == faults.size
@@ -111,37 +111,37 @@ fn judge(blank: Blank, lines: CardLines, form: Form) -> Verdict {
       or card_file.holds_back(first.message, lines[0].value)
   }
 
-  read = card_file.read(blank, lines) catch mistake {
+  read = card_file.read(table, lines) catch mistake {
     return :rejected(card_file.with_strays(lines, mistake))
   }
 
-  match conversion.convert(blank, read.card) {
+  match conversion.convert(table, read.card) {
     :converted(output) => :printed(match form {
       :card => output.text()
       :sheet => {
-        spacing = blank.spacing else panic("a sheet has a spacing")
-        sheet.text(blank, spacing, read.card, codes_of(read.card, output))
+        spacing = table.spacing else panic("a sheet has a spacing")
+        sheet.text(table, spacing, read.card, codes_of(read.card, output))
       }
     })
     :refused(faults) => :rejected(faults.map(fault => Mistake {
       line: read.cuts_line,
-      message: describe(fault, blank, read.card.direction),
+      message: describe(fault, table, read.card.direction),
     }))
   }
 }
 
 // The harm that must never happen: a card that's neither printed nor mentioned. Whatever comes
 // after a line of cuts may be another card, so it gets one complaint, whatever else is wrong.
-pub proof fn line_after_cuts_is_mentioned(blank: Blank, lines: CardLines, form: Form, at: Int) {
-  require can_print(blank, form)
+pub proof fn line_after_cuts_is_mentioned(table: Table, lines: CardLines, form: Form, at: Int) {
+  require can_print(table, form)
   require card_file.are_numbered_in_order(lines)
   require 1 <= at < lines.size
   require lines[at - 1].label.equals_no_case_ascii("codes")
     or lines[at - 1].label.equals_no_case_ascii("measurements")
-  claim judge(blank, lines, form) is :rejected(mistakes)
+  claim judge(table, lines, form) is :rejected(mistakes)
     and mistakes.count(mistake => mistake.line == lines[at].line) == 1
 
-  prove card_file.line_at_fault(blank, lines) is not none
+  prove card_file.line_at_fault(table, lines) is not none
 }
 
 spec fn printed_in(verdict: Verdict) -> List<Text> {
@@ -152,18 +152,18 @@ spec fn complaints_in(verdict: Verdict) -> List<Mistake> {
   if verdict is :rejected(mistakes) { mistakes } else { [] }
 }
 
-pub fn convert_cards(blank: Blank, text: Str, form: Form) -> Report {
-  proved require can_print(blank, form)
+pub fn convert_cards(table: Table, text: Str, form: Form) -> Report {
+  proved require can_print(table, form)
   claim never panics
   claim terminates
 
   // A card that's rejected adds nothing to the output, and every other is printed once, in order.
   spec cards = card_file.split(fields.read(text))
-  claim result.output == cards.flat_map(lines => printed_in(judge(blank, lines, form))).join("\n")
+  claim result.output == cards.flat_map(lines => printed_in(judge(table, lines, form))).join("\n")
 
   // The complaints are those about the rejected cards, in order, or else that there are no cards.
   claim if cards.size > 0 {
-    result.mistakes == cards.flat_map(lines => complaints_in(judge(blank, lines, form)))
+    result.mistakes == cards.flat_map(lines => complaints_in(judge(table, lines, form)))
   } else {
     result.mistakes.size == 1
   }
@@ -175,12 +175,12 @@ pub fn convert_cards(blank: Blank, text: Str, form: Form) -> Report {
 
   var converted = List<Text>(), mistakes = List<Mistake>()
   for at, lines in groups {
-    invariant converted == groups[..at].flat_map(done => printed_in(judge(blank, done, form)))
+    invariant converted == groups[..at].flat_map(done => printed_in(judge(table, done, form)))
 
     // The cards that are done and weren't printed have had their complaints.
-    invariant mistakes == groups[..at].flat_map(done => complaints_in(judge(blank, done, form)))
+    invariant mistakes == groups[..at].flat_map(done => complaints_in(judge(table, done, form)))
 
-    match judge(blank, lines, form) {
+    match judge(table, lines, form) {
       :printed(card_text) => converted.push(card_text)
       :rejected(found) => mistakes.append(found)
     }

@@ -1,5 +1,5 @@
-import ./blank { CutCount }
-import ./samples { sample_blank }
+import ./table { CutCount }
+import ./samples { sample_table }
 
 fn complaints(
   cuts: Str,
@@ -8,7 +8,7 @@ fn complaints(
   cut_count: CutCount? = none,
 ) -> List<Text> {
   text = "card: A\ndirection: {direction}\n\n{cuts}\n"
-  report = convert_cards(sample_blank(tolerance, cut_count), text, :card)
+  report = convert_cards(sample_table(tolerance, cut_count), text, :card)
   expect report.output == ""
   expect report.mistakes.all(mistake => mistake.line == 4)
   report.mistakes.map(mistake => mistake.message)
@@ -56,14 +56,14 @@ test "a line of cuts that can't be read isn't counted" {
 
 test "good cards are converted around a bad one" {
   text = "card: A\ndirection: handle to tip\ncodes: 1 2\ncard:\ncard: C\ndirection: tip to handle\nmeasurements: 0.26"
-  expect convert_cards(sample_blank(), text, :card) == Report {
+  expect convert_cards(sample_table(), text, :card) == Report {
     output: "card: A\ndirection: handle to tip\nmeasurements: 0.320 0.305\n\ncard: C\ndirection: tip to handle\ncodes: 5\n",
     mistakes: [Mistake { line: 4, message: "the card has no name" }],
   }
 }
 
 test "a file with no cards is a mistake" {
-  expect convert_cards(sample_blank(), each("", "# Nothing yet\n\n"), :card)
+  expect convert_cards(sample_table(), each("", "# Nothing yet\n\n"), :card)
     == Report { output: "", mistakes: [Mistake { line: none, message: "there are no cards" }] }
 }
 
@@ -73,8 +73,8 @@ const syntax: List<Text> = ["", "#", ":", " ", "\r", "\u{2028}", "\u{feff}", "ca
 test "whatever its name, a printed card converts back to the same card" (start: Text, end: Text) {
   name = start + each(syntax) + end
   there =
-    convert_cards(sample_blank(), "card: {name}\ndirection: tip to handle\ncodes: 1 3 2\n", :card)
-  back = convert_cards(sample_blank(), there.output, :card)
+    convert_cards(sample_table(), "card: {name}\ndirection: tip to handle\ncodes: 1 3 2\n", :card)
+  back = convert_cards(sample_table(), there.output, :card)
   expect back.output
     == there.output.replace("\nmeasurements: 0.320 0.290 0.305\n", "\ncodes: 1 3 2\n")
   expect there.output == "" or back.mistakes.is_empty()
@@ -96,7 +96,7 @@ table Line   | text: Str                  | is_cuts: Bool | is_skipped: Bool {
 test "each line after a line of cuts begins a card or gets one complaint" (drawn: List<Line>) {
   start: List<Line> = each([], [:name, :direction], [:name, :direction, :codes])
   lines = start + drawn
-  report = convert_cards(sample_blank(), lines.map(line => "{line.text}\n").join(""), :card)
+  report = convert_cards(sample_table(), lines.map(line => "{line.text}\n").join(""), :card)
   numbers = report.mistakes.filter_map(mistake => mistake.line)
   expect numbers.is_sorted()
 

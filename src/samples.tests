@@ -1,5 +1,5 @@
 // Values that the tests of several modules share.
-import ./blank { Blank, CutCount }
+import ./table { Table, CutCount }
 import ./numbers { Code, Length, Measurement }
 
 pub const no_direction = `expected "direction: handle to tip" or "direction: tip to handle", `
@@ -14,8 +14,8 @@ pub fn measured(word: Str) -> Measurement {
 }
 
 // Codes 1 to 5 run from 0.320 down to 0.260, and the maximum step is 2.
-pub fn sample_blank(tolerance: Length = 0.002, cut_count: CutCount? = none) -> Blank {
+pub fn sample_table(tolerance: Length = 0.002, cut_count: CutCount? = none) -> Table {
   var depths = Map<Code, Measurement>()
   for at, word in "0.320 0.305 0.290 0.275 0.260".words().list() { depths[at + 1] = measured(word) }
-  Blank { depths, tolerance, max_step: 2, cut_count, spacing: none }
+  Table { depths, tolerance, max_step: 2, cut_count, spacing: none }
 }

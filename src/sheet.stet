@@ -1,5 +1,5 @@
 // A cutting sheet, which says where on the blade each of a card's cuts goes.
-import ./blank { Blank, Spacing }
+import ./table { Table, Spacing }
 import ./card { Card }
 import ./columns
 import ./numbers { Code, Measurement }
@@ -8,14 +8,14 @@ import ./whitespace
 // The line puts the card's cut number `at`, counting from 0, at this distance.
 pub spec fn is_row(
   line: [u8],
-  blank: Blank,
+  table: Table,
   distance: Measurement,
   card: Card,
   codes: [Code],
   at: Int,
 ) -> Bool {
   code = codes.get(at) else return false
-  depth = blank.depths.get(code) else return false
+  depth = table.depths.get(code) else return false
   words = line.word_list()
   words.size == (if card.cuts is :measurements(_) { 5 } else { 4 })
     and words[0] == distance.written
@@ -37,7 +37,7 @@ pub spec fn headings(spacing: Spacing, card: Card) -> [u8] {
 // for each distance. The rows reverse the card exactly when it starts at the other end.
 pub spec fn is_sheet(
   text: [u8],
-  blank: Blank,
+  table: Table,
   spacing: Spacing,
   card: Card,
   codes: [Code],
@@ -56,7 +56,7 @@ pub spec fn is_sheet(
     and every place, distance in spacing.distances {
       is_row(
         lines[4 + place],
-        blank,
+        table,
         distance,
         card,
         codes,
@@ -74,15 +74,15 @@ fn heading(spacing: Spacing, card: Card) -> List<Text> {
 }
 
 // The cells for the cut that's at the spacing's distance number `place`, counting from 0.
-fn row(blank: Blank, spacing: Spacing, card: Card, codes: [Code], place: Size) -> List<Text> {
+fn row(table: Table, spacing: Spacing, card: Card, codes: [Code], place: Size) -> List<Text> {
   proved require place < codes.size and codes.size == spacing.distances.size == card.cuts.count()
-  proved require every code in codes { blank.depths.has(code) }
+  proved require every code in codes { table.depths.has(code) }
   claim every cell in result { whitespace.is_word(cell) }
 
   at = if card.direction == spacing.direction { place } else { codes.size - 1 - place }
   var cells: List<Text> = [
     spacing.distances[place].written,
-    blank.depths[codes[at]].written,
+    table.depths[codes[at]].written,
     "{codes[at]}",
     "{at + 1}",
   ]
@@ -92,10 +92,10 @@ fn row(blank: Blank, spacing: Spacing, card: Card, codes: [Code], place: Size) -
 }
 
 // `card` is as it was written, and `codes` has the code of each of its cuts, in the card's order.
-pub fn text(blank: Blank, spacing: Spacing, card: Card, codes: [Code]) -> Text {
+pub fn text(table: Table, spacing: Spacing, card: Card, codes: [Code]) -> Text {
   proved require codes.size == spacing.distances.size == card.cuts.count()
-  proved require every code in codes { blank.depths.has(code) }
-  claim is_sheet(result, blank, spacing, card, codes)
+  proved require every code in codes { table.depths.has(code) }
+  claim is_sheet(result, table, spacing, card, codes)
 
   is_as_gauged = card.direction == spacing.direction
   order = if is_as_gauged { "as on the card" } else { "the reverse of the card" }
@@ -106,7 +106,7 @@ pub fn text(blank: Blank, spacing: Spacing, card: Card, codes: [Code]) -> Text {
   ]
 
   titles = heading(spacing, card)
-  rows = List.filled_by(codes.size, place => row(blank, spacing, card, codes, place))
+  rows = List.filled_by(codes.size, place => row(table, spacing, card, codes, place))
   spec cells_of = rows
   lines = top + columns.lined_up([titles] + rows, titles.size)
   proof whitespace.joined_lines_split(lines)

@@ -3,9 +3,9 @@ import server/scenarios { CommandResult, run_command, write_file }
 import ../model
 import ./harness { with_tool }
 
-fn expect_as_modeled(blank: model.Table, samples: [model.Sample], wants_sheets: Bool = false) {
-  expected = model.expected_run(blank, samples, wants_sheets)
-  write_file("table.txt", blank.text())
+fn expect_as_modeled(table: model.Table, samples: [model.Sample], wants_sheets: Bool = false) {
+  expected = model.expected_run(table, samples, wants_sheets)
+  write_file("table.txt", table.text())
   expect run_command(
     if wants_sheets { "--sheet table.txt" } else { "table.txt" },
     input: expected.input,
@@ -17,10 +17,10 @@ fn expect_as_modeled(blank: model.Table, samples: [model.Sample], wants_sheets: 
     }
 }
 
-test "matches a plain model" (blank: model.Table, first: model.Sample, rest: List<model.Sample>)
+test "matches a plain model" (table: model.Table, first: model.Sample, rest: List<model.Sample>)
     with scenarios {
   with_tool(() => {
-    for wants_sheets in [false, true] { expect_as_modeled(blank, [first] + rest, wants_sheets) }
+    for wants_sheets in [false, true] { expect_as_modeled(table, [first] + rest, wants_sheets) }
   })
 }
 
@@ -30,7 +30,7 @@ test "matches the model on every card of three cuts" with scenarios {
   // its lines. The first falls and the second rises.
   (codes, depths) = each(([0, 1, 2, 3], [8, 5, 3, 1]), ([10, 2, 7, 9], [8, 1, 3, 5]))
   entries = List.filled_by(4, at => model.Entry { code: codes[at], depth: depths[at] })
-  blank = model.Table {
+  table = model.Table {
     first: entries[0],
     rest: entries[1..],
     tolerance: each(0, 1),
@@ -48,12 +48,12 @@ test "matches the model on every card of three cuts" with scenarios {
     rest: [n / 10 % 10, n % 10],
   })
 
-  with_tool(() => expect_as_modeled(blank, samples))
+  with_tool(() => expect_as_modeled(table, samples))
 }
 
 test "matches the model on sheets, for each end of the spacing and of the card" with scenarios {
   count = each(1, 2, 3)
-  blank = model.Table {
+  table = model.Table {
     first: model.Entry { code: 10, depth: 8 },
     rest: [model.Entry { code: 2, depth: 1 }, model.Entry { code: 7, depth: 4 }],
     tolerance: 1,
@@ -76,12 +76,12 @@ test "matches the model on sheets, for each end of the spacing and of the card" 
     rest: [cuts[n / 4 % 4], cuts[n / 16]][..count - 1],
   })
 
-  with_tool(() => expect_as_modeled(blank, samples, wants_sheets: true))
+  with_tool(() => expect_as_modeled(table, samples, wants_sheets: true))
 }
 
 test "matches the model on every order of four depths, with ties" with scenarios {
   entries = [7, 0, 10, 2].map(code => model.Entry { code, depth: each(0..4) })
-  blank = model.Table {
+  table = model.Table {
     first: entries[0],
     rest: entries[1..],
     tolerance: 0,
@@ -90,5 +90,5 @@ test "matches the model on every order of four depths, with ties" with scenarios
   }
 
   sample = model.Sample { starts_at_tip: true, is_measured: false, first: 0, rest: [1, 2, 3] }
-  with_tool(() => expect_as_modeled(blank, [sample]))
+  with_tool(() => expect_as_modeled(table, [sample]))
 }

@@ -1,7 +1,7 @@
 // The files in examples/, the parts of them that tests put together in other ways, and what the
 // command prints for them.
 
-pub const example_table: Str = embed "../../examples/blank.txt"
+pub const example_table: Str = embed "../../examples/table.txt"
 pub const example_cards: Str = embed "../../examples/cards.txt"
 pub const example_mistakes: Str = embed "../../examples/mistakes.txt"
 

@@ -1,15 +1,15 @@
 // Why comparing each entry with the next, in order of code, settles how every two entries compare.
-part of blank
+part of table
 
 // These are all of the table's codes, from the lowest up, and their lengths.
-spec fn lists_entries(blank: Blank, codes: [Code], lengths: [Length]) -> Bool {
+spec fn lists_entries(table: Table, codes: [Code], lengths: [Length]) -> Bool {
   codes.size == lengths.size
     and (every high in 0..codes.size {
       every low in 0..high { codes[low] < codes[high] }
     })
-    and (every code, _ in blank.depths { codes.has(code) })
+    and (every code, _ in table.depths { codes.has(code) })
     and every at, code in codes {
-      blank.depths.get(code) is some(entry) and entry.length == lengths[at]
+      table.depths.get(code) is some(entry) and entry.length == lengths[at]
     }
 }
 
@@ -22,18 +22,18 @@ spec fn is_run(lengths: [Length], end: Int) -> Bool {
   }
 }
 
-proof fn run_is_in_order(blank: Blank, codes: [Code], lengths: [Length], end: Int, last: Int) {
-  require lists_entries(blank, codes, lengths), 0 <= end, is_run(lengths, end)
+proof fn run_is_in_order(table: Table, codes: [Code], lengths: [Length], end: Int, last: Int) {
+  require lists_entries(table, codes, lengths), 0 <= end, is_run(lengths, end)
   require end == codes.size or last < codes[end]
-  claim blank.is_in_order_up_to(last)
+  claim table.is_in_order_up_to(last)
 }
 
-proof fn turn_breaks_order(blank: Blank, codes: [Code], lengths: [Length], at: Int) {
-  require lists_entries(blank, codes, lengths), 1 <= at < codes.size
+proof fn turn_breaks_order(table: Table, codes: [Code], lengths: [Length], at: Int) {
+  require lists_entries(table, codes, lengths), 1 <= at < codes.size
   require not follows(lengths[at - 1], lengths[at], lengths[0] < lengths[1])
-  claim not blank.is_in_order_up_to(codes[at]) and not blank.is_in_order()
+  claim not table.is_in_order_up_to(codes[at]) and not table.is_in_order()
 
   // The first two entries rule out one way, and the two at the turn rule out the other.
-  prove blank.depths.has(codes[0]) and blank.depths.has(codes[1])
-  prove blank.depths.has(codes[at - 1]) and blank.depths.has(codes[at])
+  prove table.depths.has(codes[0]) and table.depths.has(codes[1])
+  prove table.depths.has(codes[at - 1]) and table.depths.has(codes[at])
 }

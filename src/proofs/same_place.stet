@@ -5,74 +5,74 @@
 part of report
 
 // A card gets a sheet exactly when it would be converted, and otherwise the same complaints.
-pub proof fn same_cards_are_refused(blank: Blank, lines: CardLines) {
-  require blank.spacing is not none
-  claim (judge(blank, lines, :sheet) is :printed(_)) == (judge(blank, lines, :card) is :printed(_))
-  claim complaints_in(judge(blank, lines, :sheet)) == complaints_in(judge(blank, lines, :card))
+pub proof fn same_cards_are_refused(table: Table, lines: CardLines) {
+  require table.spacing is not none
+  claim (judge(table, lines, :sheet) is :printed(_)) == (judge(table, lines, :card) is :printed(_))
+  claim complaints_in(judge(table, lines, :sheet)) == complaints_in(judge(table, lines, :card))
 }
 
 // The codes that were written, if the card has codes, or else those that are printed.
-spec fn code_words(blank: Blank, written: Field, card_text: [u8]) -> List<List<u8>> {
-  if written.label.equals_no_case_ascii("codes") { return written_codes(blank, written) }
+spec fn code_words(table: Table, written: Field, card_text: [u8]) -> List<List<u8>> {
+  if written.label.equals_no_case_ascii("codes") { return written_codes(table, written) }
   line = card_text.line_list().get(2) else return []
   words = line.word_list()
   if words.is_empty() { [] } else { words[1..] }
 }
 
 // The line begins with this distance, the table's depth for this code, and the code.
-spec fn cuts_at(blank: Blank, line: [u8], distance: Measurement, code_word: [u8]) -> Bool {
+spec fn cuts_at(table: Table, line: [u8], distance: Measurement, code_word: [u8]) -> Bool {
   words = line.word_list()
   words.size >= 3
     and words[0] == distance.written
-    and is_entry_for(blank, code_word, words[1])
+    and is_entry_for(table, code_word, words[1])
     and words[2] == code_word
 }
 
 // The sheet has a row for each of the key's codes, which run from the handle, at that cut's
 // distance.
-spec fn is_laid_out(blank: Blank, key: [[u8]], sheet_text: [u8]) -> Bool {
-  spacing = blank.spacing else return false
+spec fn is_laid_out(table: Table, key: [[u8]], sheet_text: [u8]) -> Bool {
+  spacing = table.spacing else return false
   lines = sheet_text.line_list()
   lines.size == 4 + key.size
     and spacing.distances.size == key.size
     and every place, distance in spacing.distances {
       at = if spacing.direction is :handle_to_tip { place } else { key.size - 1 - place }
-      cuts_at(blank, lines[4 + place], distance, key[at])
+      cuts_at(table, lines[4 + place], distance, key[at])
     }
 }
 
 // The codes that a card has without --sheet, as they lie along the blade from its handle.
-spec fn key_from_handle(blank: Blank, lines: CardLines, card_text: [u8]) -> List<List<u8>> {
+spec fn key_from_handle(table: Table, lines: CardLines, card_text: [u8]) -> List<List<u8>> {
   if lines.size < 3 { return [] }
-  codes = code_words(blank, lines[2], card_text)
+  codes = code_words(table, lines[2], card_text)
   if lines[1].value.equals_no_case_ascii("handle to tip") { codes } else { codes.reversed() }
 }
 
-pub proof fn each_cut_is_at_its_place(blank: Blank, lines: CardLines) {
-  require blank.spacing is not none
-  claim if judge(blank, lines, :card) is :printed(card_text)
-      and judge(blank, lines, :sheet) is :printed(sheet_text) {
-    is_laid_out(blank, key_from_handle(blank, lines, card_text), sheet_text)
+pub proof fn each_cut_is_at_its_place(table: Table, lines: CardLines) {
+  require table.spacing is not none
+  claim if judge(table, lines, :card) is :printed(card_text)
+      and judge(table, lines, :sheet) is :printed(sheet_text) {
+    is_laid_out(table, key_from_handle(table, lines, card_text), sheet_text)
   }
 
-  if judge(blank, lines, :card) is :printed(card_text)
-      and judge(blank, lines, :sheet) is :printed(sheet_text) {
-    prove card_file.read(blank, lines) returns _
-    if card_file.read(blank, lines) returns read and blank.spacing is some(spacing) {
-      if conversion.convert(blank, read.card) is :converted(output) {
+  if judge(table, lines, :card) is :printed(card_text)
+      and judge(table, lines, :sheet) is :printed(sheet_text) {
+    prove card_file.read(table, lines) returns _
+    if card_file.read(table, lines) returns read and table.spacing is some(spacing) {
+      if conversion.convert(table, read.card) is :converted(output) {
         spec codes = codes_of(read.card, output)
-        if read.card.cuts is :codes(_) { codes_are_as_written(blank, lines[2]) }
+        if read.card.cuts is :codes(_) { codes_are_as_written(table, lines[2]) }
 
         // The sheet is made from the codes that are written or printed, and the stated direction.
-        prove code_words(blank, lines[2], card_text) == codes.map(code => decimal(code))
+        prove code_words(table, lines[2], card_text) == codes.map(code => decimal(code))
         prove lines[1].value.equals_no_case_ascii("handle to tip")
           == (read.card.direction is :handle_to_tip)
         rows_are_laid_out(
-          blank,
+          table,
           spacing,
           read.card,
           codes,
-          key_from_handle(blank, lines, card_text),
+          key_from_handle(table, lines, card_text),
           sheet_text,
         )
       }
@@ -81,36 +81,36 @@ pub proof fn each_cut_is_at_its_place(blank: Blank, lines: CardLines) {
 }
 
 proof fn rows_are_laid_out(
-  blank: Blank,
+  table: Table,
   spacing: Spacing,
   card: Card,
   codes: [Code],
   key: [[u8]],
   sheet_text: [u8],
 ) {
-  require blank.spacing == spacing, codes.size == spacing.distances.size
-  require sheet.is_sheet(sheet_text, blank, spacing, card, codes)
+  require table.spacing == spacing, codes.size == spacing.distances.size
+  require sheet.is_sheet(sheet_text, table, spacing, card, codes)
   require key.size == codes.size and every at, word in key {
     word == decimal(codes[if card.direction is :handle_to_tip { at } else { codes.size - 1 - at }])
   }
 
-  claim is_laid_out(blank, key, sheet_text)
+  claim is_laid_out(table, key, sheet_text)
 }
 
 // Two cards of one key get the same distance and depth on each row, whichever ends they start from,
 // and whether they're in codes or measurements.
-pub proof fn either_end_gives_the_same_cuts(blank: Blank, one: CardLines, other: CardLines) {
-  require blank.spacing is not none
-  claim if judge(blank, one, :card) is :printed(one_card)
-      and judge(blank, other, :card) is :printed(other_card)
-      and key_from_handle(blank, one, one_card) == key_from_handle(blank, other, other_card)
-      and judge(blank, one, :sheet) is :printed(one_sheet)
-      and judge(blank, other, :sheet) is :printed(other_sheet) {
+pub proof fn either_end_gives_the_same_cuts(table: Table, one: CardLines, other: CardLines) {
+  require table.spacing is not none
+  claim if judge(table, one, :card) is :printed(one_card)
+      and judge(table, other, :card) is :printed(other_card)
+      and key_from_handle(table, one, one_card) == key_from_handle(table, other, other_card)
+      and judge(table, one, :sheet) is :printed(one_sheet)
+      and judge(table, other, :sheet) is :printed(other_sheet) {
     have_the_same_cuts(one_sheet, other_sheet)
   }
 
-  each_cut_is_at_its_place(blank, one)
-  each_cut_is_at_its_place(blank, other)
+  each_cut_is_at_its_place(table, one)
+  each_cut_is_at_its_place(table, other)
 }
 
 // Each row of the two sheets begins with the same distance, depth and code.

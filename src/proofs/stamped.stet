@@ -15,37 +15,37 @@ spec fn is_run_together(stamped: Field, spaced: Field, digits: [u8]) -> Bool {
 // A stamped card gets the same text, or the same complaints, as one with spaces between its digits,
 // unless it could be more than one key.
 pub proof fn stamped_card_is_the_spaced_card(
-  blank: Blank,
+  table: Table,
   stamped: CardLines,
   spaced: CardLines,
   digits: [u8],
   form: Form,
 ) {
-  require can_print(blank, form)
+  require can_print(table, form)
   require stamped.size == spaced.size >= 3 and is_run_together(stamped[2], spaced[2], digits)
   require every at in 0..stamped.size { at == 2 or stamped[at] == spaced[at] }
-  require digits.size == 1 or not card_file.is_whole_key(blank, digits)
-  require not card_file.is_ambiguous(blank, stamped[2])
-  claim judge(blank, stamped, form) == judge(blank, spaced, form)
+  require digits.size == 1 or not card_file.is_whole_key(table, digits)
+  require not card_file.is_ambiguous(table, stamped[2])
+  claim judge(table, stamped, form) == judge(table, spaced, form)
 
-  if card_file.read(blank, stamped) fails first {
+  if card_file.read(table, stamped) fails first {
     card_file.strays_ignore_values(stamped, spaced, first, stamped.size)
-    prove card_file.read(blank, spaced) fails first
+    prove card_file.read(table, spaced) fails first
   }
 
-  prove card_file.cut_words(blank, stamped[2]) == card_file.cut_words(blank, spaced[2])
-  prove card_file.line_at_fault(blank, stamped) == card_file.line_at_fault(blank, spaced)
-  if card_file.read(blank, stamped) returns one and card_file.read(blank, spaced) returns other {
+  prove card_file.cut_words(table, stamped[2]) == card_file.cut_words(table, spaced[2])
+  prove card_file.line_at_fault(table, stamped) == card_file.line_at_fault(table, spaced)
+  if card_file.read(table, stamped) returns one and card_file.read(table, spaced) returns other {
     prove one.card.cuts == other.card.cuts
     prove identical(one, other)
   }
 }
 
 // The harm that must never happen: codes that are printed, and are then read as a different key.
-pub proof fn printed_codes_are_read_as_printed(blank: Blank, measured: Card, again: CardLines) {
-  claim if conversion.convert(blank, measured) is :converted(printed)
+pub proof fn printed_codes_are_read_as_printed(table: Table, measured: Card, again: CardLines) {
+  claim if conversion.convert(table, measured) is :converted(printed)
       and printed.cuts is :codes(_)
-      and card_file.read(blank, again) returns read
+      and card_file.read(table, again) returns read
       and again[2].label == "codes"
       and again[2].value.word_list() == printed.cuts.words() {
     read.card.cuts == printed.cuts
@@ -57,21 +57,21 @@ spec fn run_together(key: [Code]) -> List<u8> { key.flat_map(code => decimal(cod
 // The harm that must never happen: a key whose codes are run together, and are then converted as a
 // different key. A word that's a code of the table is left out, since that's how one cut is
 // printed.
-pub proof fn run_together_is_never_another_key(blank: Blank, key: [Code], lines: CardLines) {
-  require every code in key { blank.depths.has(code) }
-  require blank.cut_count is none or blank.cut_count == key.size
+pub proof fn run_together_is_never_another_key(table: Table, key: [Code], lines: CardLines) {
+  require every code in key { table.depths.has(code) }
+  require table.cut_count is none or table.cut_count == key.size
   require lines.size >= 3 and lines[2].label.equals_no_case_ascii("codes")
   require lines[2].value.word_list() == [run_together(key)]
-  require blank.cut_count is not none
-    or every code, _ in blank.depths { run_together(key) != decimal(code) }
-  claim if card_file.read(blank, lines) returns read
-      and conversion.convert(blank, read.card) is :converted(_) {
+  require table.cut_count is not none
+    or every code, _ in table.depths { run_together(key) != decimal(code) }
+  claim if card_file.read(table, lines) returns read
+      and conversion.convert(table, read.card) is :converted(_) {
     read.card.cuts is :codes(codes) and codes == key
   }
 
   digits_of_key(key)
-  if card_file.read(blank, lines) returns read and read.card.cuts is :codes(codes) {
-    prove if conversion.convert(blank, read.card) is :converted(_) {
+  if card_file.read(table, lines) returns read and read.card.cuts is :codes(codes) {
+    prove if conversion.convert(table, read.card) is :converted(_) {
       read.card.cuts.words() == key.map(code => decimal(code))
     }
   }

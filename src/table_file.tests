@@ -1,4 +1,4 @@
-import ./samples { measured, sample_blank }
+import ./samples { measured, sample_table }
 
 const limits = "tolerance: 0.002\nmax step: 2\n"
 
@@ -18,7 +18,7 @@ test "a table's lines can come in any order" {
     CODE 4: 0.275
     code 3: 0.290
     """
-  expect read(text) == sample_blank()
+  expect read(text) == sample_table()
 }
 
 test "nothing in a table has a default" {
@@ -101,9 +101,9 @@ test "a spacing may be on any line, and gives the number of cuts" {
   expect read(lines.join("\n")).spacing is none
 
   lines.insert(each(0..5), "Spacing  From {direction.start.upper_ascii()}: 0 9.5  10.00")
-  blank = read(lines.join("\n"))
-  expect blank.cut_count == 3
-  expect blank.spacing
+  table = read(lines.join("\n"))
+  expect table.cut_count == 3
+  expect table.spacing
     == Spacing { direction, distances: ["0", "9.5", "10.00"].map(word => measured(word)) }
 }
 

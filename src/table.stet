@@ -1,4 +1,4 @@
-// A blank's table, and what it says about one cut or two neighbors.
+// A key blank's table, and what it says about one cut or two neighbors.
 import ./card { Direction }
 import ./numbers { Code, Length, Measurement }
 
@@ -11,7 +11,7 @@ pub data Spacing { direction: Direction, distances: List<Measurement> }
   where every at in 1..distances.size { distances[at - 1].length < distances[at].length }
 
 // A table that has no cut count allows any number of cuts. One that has a spacing has a count too.
-pub data Blank {
+pub data Table {
   depths: Map<Code, Measurement>,
   tolerance: Length,
   max_step: Int,
@@ -27,7 +27,7 @@ spec fn follows(first: Length, second: Length, is_rising: Bool) -> Bool {
 }
 
 // Taken in order of code, the measurements of the codes up to `last` all go this one way.
-spec fn Blank.goes_one_way(self, last: Int, is_rising: Bool) -> Bool {
+spec fn Table.goes_one_way(self, last: Int, is_rising: Bool) -> Bool {
   every low, first in @depths {
     every high, second in @depths {
       if low < high <= last { follows(first.length, second.length, is_rising) }
@@ -35,15 +35,15 @@ spec fn Blank.goes_one_way(self, last: Int, is_rising: Bool) -> Bool {
   }
 }
 
-spec fn Blank.is_in_order_up_to(self, last: Int) -> Bool {
+spec fn Table.is_in_order_up_to(self, last: Int) -> Bool {
   @goes_one_way(last, true) or @goes_one_way(last, false)
 }
 
 // The measurements all rise, or all fall, with the code.
-pub spec fn Blank.is_in_order(self) -> Bool { @is_in_order_up_to(Int.max_value()) }
+pub spec fn Table.is_in_order(self) -> Bool { @is_in_order_up_to(Int.max_value()) }
 
 // This is the lowest code that breaks the order.
-pub spec fn Blank.breaks_order_at(self, code: Code) -> Bool {
+pub spec fn Table.breaks_order_at(self, code: Code) -> Bool {
   @depths.has(code) and @is_in_order_up_to(code - 1) and not @is_in_order_up_to(code)
 }
 
@@ -51,7 +51,7 @@ pub spec fn Blank.breaks_order_at(self, code: Code) -> Bool {
 pub data Disorder { code: Code, earlier: List<Code> }
 
 // The two lowest codes settle whether the measurements rise or fall.
-pub fn Blank.disorder(self) -> Disorder? {
+pub fn Table.disorder(self) -> Disorder? {
   claim (result is none) == @is_in_order()
   claim if result is some(found) {
     @breaks_order_at(found.code) and every code in found.earlier { @depths.has(code) }
@@ -82,7 +82,7 @@ pub fn Blank.disorder(self) -> Disorder? {
 }
 
 // Names entries for a message, as in "code 2 (0.305) and code 3 (0.290)".
-pub fn Blank.entries_text(self, codes: [Code]) -> Text {
+pub fn Table.entries_text(self, codes: [Code]) -> Text {
   proved require every code in codes { @depths.has(code) }
   claim never panics
 
@@ -90,12 +90,12 @@ pub fn Blank.entries_text(self, codes: [Code]) -> Text {
 }
 
 // One of the table's codes above 9 is spelled somewhere in the word.
-pub spec fn Blank.has_long_code_in(self, word: [u8]) -> Bool {
+pub spec fn Table.has_long_code_in(self, word: [u8]) -> Bool {
   any code, _ in @depths { code > 9 and word.contains(decimal(code)) }
 }
 
 // Looks up each run of the digits that could be a code, so a long table takes no longer.
-pub fn Blank.finds_long_code(self, digits: [u8]) -> Bool {
+pub fn Table.finds_long_code(self, digits: [u8]) -> Bool {
   claim never panics
   claim result == @has_long_code_in(digits)
 
@@ -124,18 +124,18 @@ pub fn Blank.finds_long_code(self, digits: [u8]) -> Bool {
 }
 
 // The code is in the table, and the length is within tolerance of its entry.
-pub spec fn Blank.fits(self, code: Code, length: Length) -> Bool {
+pub spec fn Table.fits(self, code: Code, length: Length) -> Bool {
   entry = @depths.get(code) else return false
   entry.length.units - @tolerance.units <= length.units <= entry.length.units + @tolerance.units
 }
 
 // The length is within tolerance of this code's entry, and of no other.
-pub spec fn Blank.fits_only(self, code: Code, length: Length) -> Bool {
+pub spec fn Table.fits_only(self, code: Code, length: Length) -> Bool {
   @fits(code, length) and every other, _ in @depths { other == code or not @fits(other, length) }
 }
 
 // Lists the codes whose entries are within tolerance of a measurement, in the table's order.
-pub fn Blank.codes_near(self, measured: Measurement) -> List<Code> {
+pub fn Table.codes_near(self, measured: Measurement) -> List<Code> {
   claim every code: Code { result.has(code) == @fits(code, measured.length) }
   claim if result.size > 1 { result[0] != result[1] }
 
@@ -143,7 +143,7 @@ pub fn Blank.codes_near(self, measured: Measurement) -> List<Code> {
 }
 
 // Returns none if the measurement is doubtful.
-pub fn Blank.code_for(self, measured: Measurement) -> Code? {
+pub fn Table.code_for(self, measured: Measurement) -> Code? {
   claim every code: Code { (result == code) == @fits_only(code, measured.length) }
 
   near = @codes_near(measured)
@@ -154,7 +154,7 @@ pub fn Blank.code_for(self, measured: Measurement) -> Code? {
   if near.size == 1 { near[0] } else { none }
 }
 
-pub fn Blank.allows_step(self, from: Code, to: Code) -> Bool {
+pub fn Table.allows_step(self, from: Code, to: Code) -> Bool {
   claim result == (from - to <= @max_step and to - from <= @max_step)
 
   (from - to).abs() <= @max_step

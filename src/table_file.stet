@@ -1,5 +1,5 @@
-// Reads a blank's table from its text.
-import ./blank { Blank, CutCount, Spacing }
+// Reads a table from its text.
+import ./table { Table, CutCount, Spacing }
 import ./card { Direction }
 import ./fields { Field, Mistake }
 import ./numbers { Code, Length, Measurement }
@@ -88,15 +88,15 @@ spec fn contradicts_cuts(lines: [Field], field: Field) -> Bool {
   }
 }
 
-// The blank has the value that this line gives.
-spec fn agrees_with(blank: Blank, field: Field) -> Bool {
+// The table has the value that this line gives.
+spec fn agrees_with(table: Table, field: Field) -> Bool {
   subject = subject_of(field) else return false
   match subject {
-    :tolerance => Length.read(field.value) == blank.tolerance
-    :max_step => field.value.parse_digits(10) == blank.max_step
-    :cut_count => blank.cut_count is some(count) and field.value.parse_digits(10) == count
-    :spacing => blank.spacing is some(spacing) and is_spacing_on(spacing, field)
-    :entry(code) => blank.depths.get(code) is some(entry) and entry.written == field.value
+    :tolerance => Length.read(field.value) == table.tolerance
+    :max_step => field.value.parse_digits(10) == table.max_step
+    :cut_count => table.cut_count is some(count) and field.value.parse_digits(10) == count
+    :spacing => table.spacing is some(spacing) and is_spacing_on(spacing, field)
+    :entry(code) => table.depths.get(code) is some(entry) and entry.written == field.value
   }
 }
 
@@ -175,10 +175,10 @@ fn refuse_repeat(field: Field, label: Str, earlier: [Field]) {
 fn missing(what: Str) -> Mistake { Mistake { line: none, message: "the table has no {what}" } }
 
 // Reads the table as it's written, in order or not. Fails with its first mistake.
-fn read_lines(lines: [Field]) -> Blank {
+fn read_lines(lines: [Field]) -> Table {
   claim never panics
 
-  // The blank has what each line gives, and no entry, cut count or spacing that isn't on a line.
+  // The table has what each line gives, and no entry, cut count or spacing that isn't on a line.
   claim if succeeds {
     every field in lines { agrees_with(result, field) }
   }
@@ -281,7 +281,7 @@ fn read_lines(lines: [Field]) -> Blank {
     cut_count = size
   }
 
-  Blank { depths, tolerance: given_tolerance, max_step: given_max_step, cut_count, spacing }
+  Table { depths, tolerance: given_tolerance, max_step: given_max_step, cut_count, spacing }
 }
 
 fn line_giving(lines: [Field], subject: Subject) -> Field {
@@ -300,7 +300,7 @@ fn line_giving(lines: [Field], subject: Subject) -> Field {
 }
 
 // Fails with the file's first mistake. The order is only judged once there's no other.
-pub fn read(text: Str) -> Blank {
+pub fn read(text: Str) -> Table {
   claim never panics
   claim if succeeds { result.is_in_order() }
 
