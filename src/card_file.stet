@@ -5,8 +5,8 @@
 import ./table { Table }
 import ./card { Card, Cuts, Direction, Name }
 import ./fields { Field, Mistake }
+import ./names
 import ./numbers { Code }
-import ./whitespace
 
 part proofs/strays
 
@@ -72,11 +72,7 @@ pub spec fn lists(table: Table, field: Field, cuts: Cuts) -> Bool {
 
 spec fn begins_card(field: Field) -> Bool { field.label.equals_no_case_ascii("card") }
 
-spec fn is_name_line(field: Field) -> Bool {
-  begins_card(field)
-    and not field.value.is_blank()
-    and every char in field.value.chars { not char.is_unsafe_to_print() and char != '\u{fffd}' }
-}
+spec fn is_name_line(field: Field) -> Bool { begins_card(field) and names.is_name(field.value) }
 
 spec fn is_direction_line(field: Field) -> Bool {
   states(field, :handle_to_tip) or states(field, :tip_to_handle)
@@ -130,39 +126,9 @@ pub fn split(lines: [Field]) -> List<CardLines> {
   groups
 }
 
-// Counts from 1, and quotes what comes before, since the character itself may be invisible.
-fn place_in(name: Str, at: Size) -> Text {
-  if at == 0 { "at its start" } else { "at character {at + 1}, after \"{name.first_chars(at)}\"" }
-}
-
-fn why_unprintable(name: Str) -> Text {
-  chars = name.char_list()
-  var reasons = List<Text>()
-  if chars.find_where(char => char.is_unsafe_to_print()) is some(at) {
-    reasons.push("has a control character, {fields.code_point(chars[at])}, {place_in(name, at)}")
-  }
-
-  if chars.find('\u{fffd}') is some(at) {
-    reasons.push("isn't UTF-8, or has U+FFFD, {place_in(name, at)}")
-  }
-
-  "the name " + reasons.join(", and ")
-}
-
 fn read_name(field: Field) -> Name {
   if not field.is_labeled("card") { fail field.mistake(`expected "card: NAME" to begin a card`) }
-  if field.value.is_blank() { fail field.mistake("the card has no name") }
-
-  // A name is printed as it is, and a control character could hide the direction on a terminal.
-  // Bytes that aren't UTF-8 arrive here as U+FFFD.
-  if field.value.chars.any(char => char.is_unsafe_to_print() or char == '\u{fffd}') {
-    fail field.mistake(why_unprintable(field.value))
-  }
-
-  // CR and LF are control characters, so the name stays on its line.
-  proof whitespace.printable_text_lacks(field.value, '\r')
-  proof whitespace.printable_text_lacks(field.value, '\n')
-  field.value
+  names.read(field)
 }
 
 fn read_direction(field: Field) -> Direction {
