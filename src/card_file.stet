@@ -2,11 +2,12 @@
 //
 // The order is fixed so that a direction written above a card can't be taken for that of the card
 // before it.
-import ./table { Table }
 import ./card { Card, Cuts, Direction, Name }
 import ./fields { Field, Mistake }
 import ./names
 import ./numbers { Code }
+import ./stamping
+import ./table { Table }
 
 part proofs/strays
 
@@ -29,36 +30,10 @@ spec fn states(field: Field, direction: Direction) -> Bool {
     })
 }
 
-// The field is a line of codes that has just one word, which is all digits.
-spec fn is_run_of_digits(field: Field) -> Bool {
-  words = field.value.word_list()
-  field.label.equals_no_case_ascii("codes")
-    and words.size == 1
-    and every byte in words[0] { '0' <= byte <= '9' }
-}
-
-// The word is a code of the table, and the table allows a key of one cut.
-pub spec fn is_whole_key(table: Table, word: [u8]) -> Bool {
-  (table.cut_count is none or table.cut_count == 1)
-    and numbers.is_code(word)
-    and word.parse_digits(10) is some(code)
-    and table.depths.has(code)
-}
-
-// The line is a stamped bitting that could be more than one key: it has one of the table's codes
-// above 9 in it, and there's no number of cuts to settle whether that's meant.
-pub spec fn is_ambiguous(table: Table, field: Field) -> Bool {
-  words = field.value.word_list()
-  is_run_of_digits(field)
-    and table.cut_count is none
-    and not is_whole_key(table, words[0])
-    and table.has_long_code_in(words[0])
-}
-
 // How each of a line's cuts is spelled: as a digit of a stamped bitting, or else as a word.
 pub spec fn cut_words(table: Table, field: Field) -> List<List<u8>> {
   words = field.value.word_list()
-  if is_run_of_digits(field) and not is_whole_key(table, words[0]) {
+  if stamping.is_run_of_digits(field) and not stamping.is_whole_key(table, words[0]) {
     words[0].map(digit => [digit])
   } else {
     words
@@ -82,7 +57,7 @@ spec fn is_cuts_line(field: Field) -> Bool {
   words = field.value.words().list()
   words.size > 0
     and if field.label.equals_no_case_ascii("codes") {
-      is_run_of_digits(field) or every word in words { numbers.is_code(word) }
+      stamping.is_run_of_digits(field) or every word in words { numbers.is_code(word) }
     } else {
       field.label.equals_no_case_ascii("measurements")
         and every word in words { numbers.is_measurement(word) }
@@ -94,7 +69,7 @@ spec fn is_cuts_line(field: Field) -> Bool {
 pub spec fn line_at_fault(table: Table, lines: CardLines) -> Int? {
   if not is_name_line(lines[0]) or lines.size == 1 { return lines[0].line }
   if not is_direction_line(lines[1]) or lines.size == 2 { return lines[1].line }
-  if not is_cuts_line(lines[2]) or is_ambiguous(table, lines[2]) { return lines[2].line }
+  if not is_cuts_line(lines[2]) or stamping.is_ambiguous(table, lines[2]) { return lines[2].line }
   if lines.size > 3 { lines[3].line } else { none }
 }
 
@@ -141,33 +116,22 @@ fn read_direction(field: Field) -> Direction {
   fail field.mistake("{expected_direction}, since a guess could produce a backward key")
 }
 
-// Reads a lone word of digits as it's stamped on a key, with a cut for each digit. Returns none for
-// any other words, and fails if the word could be more than one key.
-fn read_stamped(table: Table, field: Field, words: [Str]) -> List<Code>? {
-  [word] = words else return none
-  if not word.bytes.all(byte => byte.is_digit()) { return none }
-
-  // A key whose only cut is code 10 is printed as "codes: 10", and mustn't come back as two cuts.
-  allows_one_cut = table.cut_count is none or table.cut_count == 1
-  if allows_one_cut and numbers.read_code(word) is some(code) and table.depths.has(code) {
-    return none
+fn read_codes(table: Table, field: Field, words: [Str]) -> List<Code> {
+  match stamping.reading_of(table, words) {
+    :by_word => words.map(word => field.code(word))
+    :by_digit(codes) => codes
+    :ambiguous(word) =>
+      fail field.mistake("\"{word}\" may have a code above 9 in it: write the codes with spaces")
   }
-
-  // With a number of cuts, a key that has a code above 9 has too many digits, and is refused later.
-  if table.cut_count is none and table.finds_long_code(word) {
-    fail field.mistake("\"{word}\" may have a code above 9 in it: write the codes with spaces")
-  }
-
-  word.bytes.map(digit => Code(digit - '0'))
 }
 
 fn read_cuts(table: Table, field: Field) -> Cuts {
-  claim succeeds == (is_cuts_line(field) and not is_ambiguous(table, field))
+  claim succeeds == (is_cuts_line(field) and not stamping.is_ambiguous(table, field))
   claim if fails mistake { mistake.line == field.line }
 
   words = field.value.words().list()
   cuts: Cuts = if field.is_labeled("codes") {
-    :codes(read_stamped(table, field, words) else words.map(word => field.code(word)))
+    :codes(read_codes(table, field, words))
   } else if field.is_labeled("measurements") {
     :measurements(words.map(word => field.measurement(word)))
   } else {

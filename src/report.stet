@@ -6,6 +6,7 @@ import ./conversion { Fault }
 import ./fields { Field, Mistake }
 import ./numbers { Code, Length, Measurement }
 import ./sheet
+import ./stamping
 
 part proofs/same_key, proofs/same_place, proofs/stamped
 

@@ -24,8 +24,8 @@ pub proof fn stamped_card_is_the_spaced_card(
   require can_print(table, form)
   require stamped.size == spaced.size >= 3 and is_run_together(stamped[2], spaced[2], digits)
   require every at in 0..stamped.size { at == 2 or stamped[at] == spaced[at] }
-  require digits.size == 1 or not card_file.is_whole_key(table, digits)
-  require not card_file.is_ambiguous(table, stamped[2])
+  require digits.size == 1 or not stamping.is_whole_key(table, digits)
+  require not stamping.is_ambiguous(table, stamped[2])
   claim judge(table, stamped, form) == judge(table, spaced, form)
 
   if card_file.read(table, stamped) fails first {
