@@ -7,9 +7,10 @@ import ./fields { Field, Mistake }
 import ./names
 import ./numbers { Code }
 import ./stamping
+import ./strays
 import ./table { Table }
 
-part proofs/strays
+part proofs/malformed
 
 // A card's lines, before they've been checked.
 pub type CardLines = List<Field> where it.size > 0
@@ -17,9 +18,11 @@ pub type CardLines = List<Field> where it.size > 0
 // A card, and the line that a complaint about its cuts should point to.
 pub data ReadCard { card: Card, cuts_line: Int }
 
+// What's wrong with the syntax of a card, in the file's order.
+pub data Malformed { mistakes: List<Mistake> }
+
 const expected_direction = `expected "direction: handle to tip" or "direction: tip to handle"`
 const expected_cuts = `expected "codes:" or "measurements:"`
-const expected_next_card = `expected "card: NAME", since a card ends with its one line of cuts`
 
 // The field is a direction line, and gives this direction.
 spec fn states(field: Field, direction: Direction) -> Bool {
@@ -64,18 +67,18 @@ spec fn is_cuts_line(field: Field) -> Bool {
     }
 }
 
-// The first line that's wrong, or the last line of a card that ends early. It's none if the card is
-// well formed.
-pub spec fn line_at_fault(table: Table, lines: CardLines) -> Int? {
+// The first of a card's own three lines that's wrong, or the last line of a card that ends early.
+spec fn own_line_at_fault(table: Table, lines: CardLines) -> Int? {
   if not is_name_line(lines[0]) or lines.size == 1 { return lines[0].line }
   if not is_direction_line(lines[1]) or lines.size == 2 { return lines[1].line }
   if not is_cuts_line(lines[2]) or stamping.is_ambiguous(table, lines[2]) { return lines[2].line }
-  if lines.size > 3 { lines[3].line } else { none }
+  none
 }
 
-// The message is about a line after a card's cuts, and names the card that's held back for it.
-pub spec fn holds_back(message: [u8], name: [u8]) -> Bool {
-  message.starts_with(expected_next_card + ", so \"" + name + "\" is held back")
+// Any fourth line is at fault too. It's none if the card is well formed.
+pub spec fn line_at_fault(table: Table, lines: CardLines) -> Int? {
+  if own_line_at_fault(table, lines) is some(line) { return line }
+  if lines.size > 3 { lines[3].line } else { none }
 }
 
 // Starts a new group at each "card:" line. Any lines before the first make a group of their own.
@@ -142,7 +145,35 @@ fn read_cuts(table: Table, field: Field) -> Cuts {
   cuts
 }
 
-// Fails with the card's first mistake.
+// Reads a card's own three lines, whatever follows them. Fails with their first mistake.
+fn read_own_lines(table: Table, lines: CardLines) -> ReadCard {
+  claim never panics
+  claim if succeeds {
+    lines.size >= 3
+      and result.card.name == lines[0].value
+      and states(lines[1], result.card.direction)
+      and lists(table, lines[2], result.card.cuts)
+      and result.cuts_line == lines[2].line
+  }
+
+  claim succeeds == (own_line_at_fault(table, lines) is none)
+  claim if fails mistake { mistake.line == own_line_at_fault(table, lines) }
+
+  name = read_name(lines[0])
+  direction_field = lines.get(1) else fail lines[0].mistake("{expected_direction} after this line")
+  direction = read_direction(direction_field)
+  cuts_field = lines.get(2) else fail direction_field.mistake("{expected_cuts} after this line")
+  cuts = read_cuts(table, cuts_field)
+  ReadCard { card: Card { name, direction, cuts }, cuts_line: cuts_field.line }
+}
+
+// The first complaint about a card's name and direction, which the other lines can't change.
+spec fn mistake_before_cuts(name_field: Field, direction_field: Field) -> Mistake? {
+  if read_name(name_field) fails mistake { return mistake }
+  if read_direction(direction_field) fails mistake { mistake } else { none }
+}
+
+// Fails with all of the complaints about the card's syntax.
 pub fn read(table: Table, lines: CardLines) -> ReadCard {
   // A direction is never guessed, and no other line of the card could contradict it.
   claim if succeeds { lines.size == 3 and states(lines[1], result.card.direction) }
@@ -154,66 +185,50 @@ pub fn read(table: Table, lines: CardLines) -> ReadCard {
 
   claim if succeeds { result.cuts_line == lines[2].line }
 
-  // A well-formed card is always read, and the complaint about any other points to the right line.
+  // A well-formed card is always read, and the first complaint about any other points to the right
+  // line.
   claim never panics
   claim succeeds == (line_at_fault(table, lines) is none)
-  claim if fails mistake { mistake.line == line_at_fault(table, lines) }
-
-  name = read_name(lines[0])
-  direction_field = lines.get(1) else fail lines[0].mistake("{expected_direction} after this line")
-  direction = read_direction(direction_field)
-  cuts_field = lines.get(2) else fail direction_field.mistake("{expected_cuts} after this line")
-  cuts = read_cuts(table, cuts_field)
-  if lines.get(3) is some(extra) {
-    fail extra.mistake("{expected_next_card}, so \"{name}\" is held back")
+  claim if fails malformed {
+    malformed.mistakes.size > 0 and malformed.mistakes[0].line == line_at_fault(table, lines)
   }
 
-  ReadCard { card: Card { name, direction, cuts }, cuts_line: cuts_field.line }
-}
+  // The complaints are about the first mistake in its own lines, if any, and then its strays.
+  claim if fails malformed {
+    mistakes = malformed.mistakes
+    mistakes.size > 0
+      and if own_line_at_fault(table, lines) is none {
+        strays.are_complaints(mistakes, lines, lines[0].value, lines.size)
+          and strays.holds_back(mistakes[0].message, lines[0].value)
+      } else {
+        strays.are_complaints(mistakes[1..], lines, none, lines.size)
+      }
+  }
 
-// The line comes straight after a line of cuts, and isn't the one that has the first complaint.
-spec fn is_stray(lines: CardLines, at: Int, first: Mistake) -> Bool {
-  1 <= at < lines.size
-    and (lines[at - 1].label.equals_no_case_ascii("codes")
-      or lines[at - 1].label.equals_no_case_ascii("measurements"))
-    and lines[at].line != first.line
-}
+  claim if fails malformed
+      and lines.size > 1
+      and not (is_name_line(lines[0]) and is_direction_line(lines[1])) {
+    malformed.mistakes.first() == mistake_before_cuts(lines[0], lines[1])
+  }
 
-fn stray_mistake(field: Field) -> Mistake { field.mistake(expected_next_card) }
-
-spec fn strays_before(lines: CardLines, first: Mistake, end: Int) -> List<Mistake> {
-  range_list(1, end).filter(at => is_stray(lines, at, first)).map(at => stray_mistake(lines[at]))
-}
-
-// Gives a card's first mistake, and then one for each other line that comes after a line of cuts,
-// since it may begin a card whose "card:" is mistyped.
-pub fn with_strays(lines: CardLines, first: Mistake) -> List<Mistake> {
-  claim never panics
-  claim terminates
-  claim result == [first] + strays_before(lines, first, lines.size)
-  claim if are_numbered_in_order(lines) {
+  // Each stray gets exactly one complaint. It can't be the card's first mistake as well, since the
+  // line of cuts before it would then be out of place.
+  claim if strays.are_numbered_in_order(lines) {
     every at, field in lines {
-      result.count(mistake => mistake.line == field.line)
-        == if field.line == first.line or is_stray(lines, at, first) { 1 } else { 0 }
-    }
-  }
-
-  var mistakes: List<Mistake> = [first]
-  for at in 1..lines.size {
-    invariant if are_numbered_in_order(lines) {
-      every other, field in lines {
-        mistakes.count(mistake => mistake.line == field.line)
-          == if field.line == first.line or (other < at and is_stray(lines, other, first)) {
-            1
-          } else {
-            0
-          }
+      if strays.is_stray(lines, at) {
+        fails malformed and malformed.mistakes.count(mistake => mistake.line == field.line) == 1
       }
     }
-
-    is_after_cuts = lines[at - 1].is_labeled("codes") or lines[at - 1].is_labeled("measurements")
-    if is_after_cuts and lines[at].line != first.line { mistakes.push(stray_mistake(lines[at])) }
   }
 
-  mistakes
+  own = read_own_lines(table, lines) catch first {
+    fail Malformed { mistakes: [first] + strays.mistakes_in(lines, none) }
+  }
+
+  // The first stray, if there is one, is the fourth line.
+  prove strays.is_first(lines, 3) == (lines.size > 3)
+  prove not strays.is_stray(lines, 1) and not strays.is_stray(lines, 2)
+  mistakes = strays.mistakes_in(lines, own.card.name)
+  if not mistakes.is_empty() { fail Malformed { mistakes } }
+  own
 }

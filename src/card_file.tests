@@ -11,10 +11,12 @@ fn table_with(codes: [Code], cut_count: CutCount? = none) -> Table {
   }
 }
 
-// Gives each card as it would be written, or else its mistake.
+// Gives each card as it would be written, or else its mistakes.
 fn outcomes(text: Str, table: Table = sample_table()) -> List<Text> {
   split(fields.read(text)).map(lines => {
-    read(table, lines).card.text() catch mistake { "{mistake.line else 0}: {mistake.message}" }
+    read(table, lines).card.text() catch malformed {
+      malformed.mistakes.map(mistake => "{mistake.line else 0}: {mistake.message}").join("\n")
+    }
   })
 }
 
@@ -118,8 +120,11 @@ test "a direction doesn't carry over to the next card" {
 
 test "a direction above a card isn't given to the card before it" {
   text = "direction: handle to tip\ncard: A\ncodes: 1\ndirection: tip to handle\ncard: B\ncodes: 1"
-  expect outcomes(text)
-    == [`1: expected "card: NAME" to begin a card`, "3: {no_direction}", "6: {no_direction}"]
+  expect outcomes(text) == [
+    `1: expected "card: NAME" to begin a card`,
+    "3: {no_direction}\n4: {stray}",
+    "6: {no_direction}",
+  ]
 }
 
 test "a card that ends early or runs on is rejected" {

@@ -7,6 +7,7 @@ import ./fields { Field, Mistake }
 import ./numbers { Code, Length, Measurement }
 import ./sheet
 import ./stamping
+import ./strays
 
 part proofs/same_key, proofs/same_place, proofs/stamped
 
@@ -83,10 +84,10 @@ fn judge(table: Table, lines: CardLines, form: Form) -> Verdict {
   // A card that isn't well formed gets a complaint at the line that's at fault, and then only those
   // about stray lines.
   claim if card_file.line_at_fault(table, lines) is some(line) {
-    result is :rejected(mistakes)
-      and mistakes.size > 0
-      and mistakes[0].line == line
-      and mistakes == card_file.with_strays(lines, mistakes[0])
+    card_file.read(table, lines) fails malformed
+      and result == :rejected(malformed.mistakes)
+      and malformed.mistakes.size > 0
+      and malformed.mistakes[0].line == line
   }
 
   // Any other is printed as it was converted, or has each fault reported at its line of cuts.
@@ -109,12 +110,10 @@ fn judge(table: Table, lines: CardLines, form: Form) -> Verdict {
   // it.
   claim if result is :rejected([first, ..]) {
     (any own in lines.first_items(3) { first.line == own.line })
-      or card_file.holds_back(first.message, lines[0].value)
+      or strays.holds_back(first.message, lines[0].value)
   }
 
-  read = card_file.read(table, lines) catch mistake {
-    return :rejected(card_file.with_strays(lines, mistake))
-  }
+  read = card_file.read(table, lines) catch malformed { return :rejected(malformed.mistakes) }
 
   match conversion.convert(table, read.card) {
     :converted(output) => :printed(match form {
@@ -135,13 +134,14 @@ fn judge(table: Table, lines: CardLines, form: Form) -> Verdict {
 // after a line of cuts may be another card, so it gets one complaint, whatever else is wrong.
 pub proof fn line_after_cuts_is_mentioned(table: Table, lines: CardLines, form: Form, at: Int) {
   require can_print(table, form)
-  require card_file.are_numbered_in_order(lines)
+  require strays.are_numbered_in_order(lines)
   require 1 <= at < lines.size
   require lines[at - 1].label.equals_no_case_ascii("codes")
     or lines[at - 1].label.equals_no_case_ascii("measurements")
   claim judge(table, lines, form) is :rejected(mistakes)
     and mistakes.count(mistake => mistake.line == lines[at].line) == 1
 
+  prove strays.is_stray(lines, at)
   prove card_file.line_at_fault(table, lines) is not none
 }
 

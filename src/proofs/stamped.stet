@@ -28,13 +28,10 @@ pub proof fn stamped_card_is_the_spaced_card(
   require not stamping.is_ambiguous(table, stamped[2])
   claim judge(table, stamped, form) == judge(table, spaced, form)
 
-  if card_file.read(table, stamped) fails first {
-    card_file.strays_ignore_values(stamped, spaced, first, stamped.size)
-    prove card_file.read(table, spaced) fails first
-  }
-
   prove card_file.cut_words(table, stamped[2]) == card_file.cut_words(table, spaced[2])
   prove card_file.line_at_fault(table, stamped) == card_file.line_at_fault(table, spaced)
+
+  card_file.same_mistakes(table, stamped, spaced)
   if card_file.read(table, stamped) returns one and card_file.read(table, spaced) returns other {
     prove one.card.cuts == other.card.cuts
     prove identical(one, other)
