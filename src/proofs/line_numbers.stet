@@ -1,5 +1,5 @@
 // Why the replacements in `normalized` leave each line at its own number.
-part of fields
+part of text_lines
 
 proof fn replace_adds_no_byte(text: [u8], part: [u8], replacement: [u8], byte: u8) {
   require not text.has(byte), not replacement.has(byte)
@@ -148,7 +148,7 @@ proof fn replace_keeps_line_feeds(text: [u8], part: [u8], replacement: [u8]) {
 }
 
 // There's a line for each LF, and one more for anything after the last.
-proof fn lines_are_counted(text: [u8]) {
+pub proof fn lines_are_counted(text: [u8]) {
   decreases text.size
   claim text.line_list().size
     == line_feeds(text) + if text.size == 0 or text.ends_with("\n") { 0 } else { 1 }

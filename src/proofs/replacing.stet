@@ -1,5 +1,5 @@
 // What the replacements in `normalized` do to a text's characters.
-part of fields
+part of text_lines
 
 proof fn shown_content(chars: [Int]) {
   claim chars.map(as_shown).filter(is_content) == chars.filter(is_content).map(as_shown)
