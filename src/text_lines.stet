@@ -37,8 +37,19 @@ spec fn line_at(lines: [[u8]], at: Int) -> [u8] { lines.get(at) else "" }
 pub spec fn shown_line(line: [u8]) -> [u8] { line.replace("\u{a0}", " ").replace("\u{feff}", "") }
 
 // Ends every line with LF, whichever editor wrote it. U+2028 and U+2029 are Unicode's line and
-// paragraph separators. Drops every byte-order mark, since joined files have one for each file.
-// Makes a space of each no-break space, which text from e-mail often has.
+// paragraph separators.
+fn with_line_feeds(text: Str) -> Text {
+  claim has_endings_replaced(result, text)
+
+  proof endings_replaced(text)
+
+  // CR LF goes first, so that any CR that's left ends a line of its own.
+  text.replace("\r\n", "\n").replace("\u{2028}", "\n").replace("\u{2029}", "\n").replace("\r", "\n")
+}
+
+// The text as an editor shows it, with LF endings. It has a space for each no-break space, which
+// text from e-mail often has, and no byte-order marks, of which joined files have one for each
+// file.
 pub fn normalized(text: Str) -> Text {
   // A line never takes in the next one, so a comment can't hide a card, or a cut be added to a key.
   claim every line in result.lines() { whitespace.is_one_line(line) }
@@ -62,36 +73,9 @@ pub fn normalized(text: Str) -> Text {
   claim if has_usual_endings(text) { line_feeds(result) == line_feeds(text) }
   claim not result.starts_with("\u{feff}")
 
-  proof usual_endings_replaced(text)
-  proof replace_keeps_line_feeds(text, "\r\n", "\n")
-  var plain: Text = text
-  for done, ending in ["\r\n", "\u{2028}", "\u{2029}"] {
-    invariant if every odd in ["\r", "\u{2028}", "\u{2029}"] { not text.contains(odd) } {
-      plain == text
-    }
-
-    invariant if has_usual_endings(text) {
-      plain == if done == 0 { text } else { text.replace("\r\n", "\n") }
-    }
-
-    proof utf8_chars_replaced(plain, ending, "\n", is_content)
-    plain = plain.replace(ending, "\n")
-  }
-
-  // Each CR LF is now one LF, so any CR that's left ends a line of its own.
-  proof utf8_chars_replaced(plain, "\r", "\n", is_content)
-  plain = plain.replace("\r", "\n")
-
-  proof shown_text_keeps_lines(plain)
-  proof no_break_spaces_replaced(plain)
-  proof shown_content(utf8_chars(plain))
-  proof replace_keeps_line_feeds(plain, "\u{a0}", " ")
-  plain = plain.replace("\u{a0}", " ")
-
-  proof utf8_chars_replaced(plain, "\u{feff}", "", is_content)
-  proof replace_lacks(plain, "\u{feff}", "", '\r')
-  proof replace_keeps_line_feeds(plain, "\u{feff}", "")
-  plain.replace("\u{feff}", "")
+  plain = with_line_feeds(text)
+  proof spaces_and_marks_replaced(plain)
+  plain.replace("\u{a0}", " ").replace("\u{feff}", "")
 }
 
 // A comment takes a whole line, so a name can be "Flat #4".

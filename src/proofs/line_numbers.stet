@@ -83,13 +83,13 @@ proof fn shown_text_keeps_lines(text: Str) {
     line_at(shown_line(text).line_list(), at) == shown_line(line_at(text.line_list(), at))
   }
 
-  spec spaced = text.bytes.replace("\u{a0}", " ")
-  no_mark_is_left(spaced)
+  spec with_spaces = text.bytes.replace("\u{a0}", " ")
+  no_mark_is_left(with_spaces)
   prove every at: Size {
     line_at(shown_line(text).line_list(), at) == shown_line(line_at(text.line_list(), at))
   } by {
     replace_keeps_line(text, "\u{a0}", " ", at)
-    replace_keeps_line(spaced, "\u{feff}", "", at)
+    replace_keeps_line(with_spaces, "\u{feff}", "", at)
   }
 }
 
