@@ -3,7 +3,9 @@
 // The order is fixed so that a direction written above a card can't be taken for that of the card
 // before it.
 import ./card { Card, Cuts, Direction, Name }
-import ./fields { Field, Mistake }
+import ./field_numbers
+import ./fields { Field }
+import ./mistake { Mistake }
 import ./names
 import ./numbers { Code }
 import ./stamping
@@ -105,7 +107,10 @@ pub fn split(lines: [Field]) -> List<CardLines> {
 }
 
 fn read_name(field: Field) -> Name {
-  if not field.is_labeled("card") { fail field.mistake(`expected "card: NAME" to begin a card`) }
+  if not field.is_labeled("card") {
+    fail Mistake.at(field, `expected "card: NAME" to begin a card`)
+  }
+
   names.read(field)
 }
 
@@ -116,15 +121,17 @@ fn read_direction(field: Field) -> Direction {
     }
   }
 
-  fail field.mistake("{expected_direction}, since a guess could produce a backward key")
+  fail Mistake.at(field, "{expected_direction}, since a guess could produce a backward key")
 }
 
 fn read_codes(table: Table, field: Field, words: [Str]) -> List<Code> {
   match stamping.reading_of(table, words) {
-    :by_word => words.map(word => field.code(word))
+    :by_word => words.map(word => field_numbers.code(field, word))
     :by_digit(codes) => codes
-    :ambiguous(word) =>
-      fail field.mistake("\"{word}\" may have a code above 9 in it: write the codes with spaces")
+    :ambiguous(word) => fail Mistake.at(
+      field,
+      "\"{word}\" may have a code above 9 in it: write the codes with spaces",
+    )
   }
 }
 
@@ -136,12 +143,12 @@ fn read_cuts(table: Table, field: Field) -> Cuts {
   cuts: Cuts = if field.is_labeled("codes") {
     :codes(read_codes(table, field, words))
   } else if field.is_labeled("measurements") {
-    :measurements(words.map(word => field.measurement(word)))
+    :measurements(words.map(word => field_numbers.measurement(field, word)))
   } else {
-    fail field.mistake(expected_cuts)
+    fail Mistake.at(field, expected_cuts)
   }
 
-  if words.is_empty() { fail field.mistake("the card has no cuts") }
+  if words.is_empty() { fail Mistake.at(field, "the card has no cuts") }
   cuts
 }
 
@@ -160,9 +167,10 @@ fn read_own_lines(table: Table, lines: CardLines) -> ReadCard {
   claim if fails mistake { mistake.line == own_line_at_fault(table, lines) }
 
   name = read_name(lines[0])
-  direction_field = lines.get(1) else fail lines[0].mistake("{expected_direction} after this line")
+  direction_field =
+    lines.get(1) else fail Mistake.at(lines[0], "{expected_direction} after this line")
   direction = read_direction(direction_field)
-  cuts_field = lines.get(2) else fail direction_field.mistake("{expected_cuts} after this line")
+  cuts_field = lines.get(2) else fail Mistake.at(direction_field, "{expected_cuts} after this line")
   cuts = read_cuts(table, cuts_field)
   ReadCard { card: Card { name, direction, cuts }, cuts_line: cuts_field.line }
 }

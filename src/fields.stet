@@ -1,14 +1,10 @@
 // The syntax that tables and cards share: lines of the form `label: value`.
-import ./numbers { Code, Measurement }
 import ./text_lines
 import ./whitespace
 
 // The label is empty if the line has no colon. A line that looks like a comment is a field only if
 // it has a hidden break, and then its label is empty or begins with "#", so it's wrong anywhere.
 pub data Field { line: Int, label: Text, value: Text, hidden_break: Char? = none }
-
-// Something that's wrong with a file. It has no line only if it's about the file as a whole.
-pub data Mistake { line: Int?, message: Text }
 
 // The text has the same words as what was written, in the same order, with one space between them.
 spec fn is_respaced(text: [u8], written: [u8]) -> Bool {
@@ -89,29 +85,3 @@ pub fn unended_line(text: Str) -> Int? {
 }
 
 pub fn Field.is_labeled(self, label: Str) -> Bool { @label.equals_no_case_ascii(label) }
-
-// Names a character that can't be seen, as in "U+200E".
-pub fn code_point(char: Char) -> Text { "U+" + Int(char).hex(4).upper_ascii() }
-
-pub fn Field.mistake(self, message: Str) -> Mistake {
-  char = @hidden_break else return Mistake { line: @line, message }
-  Mistake {
-    line: @line,
-    message: "{message} ({code_point(char)} keeps this line from being a comment)",
-  }
-}
-
-// Reads a word of this field as a code.
-pub fn Field.code(self, word: Str) -> Code {
-  numbers.read_code(word) else fail @mistake(
-    "\"{word}\" isn't a code: write a whole number such as 3, with no leading zero"
-  )
-}
-
-// Reads a word of this field as a measurement.
-pub fn Field.measurement(self, word: Str) -> Measurement {
-  numbers.read_measurement(word) else fail @mistake(
-    "\"{word}\" isn't a measurement: write a number such as 0.290, "
-      + "with up to 9 digits on each side of the point"
-  )
-}

@@ -7,7 +7,8 @@ import io
 import printf
 import system
 import ./table_file
-import ./fields { Mistake }
+import ./fields
+import ./mistake { Mistake }
 import ./report { Form, Report }
 
 const card_rejected: u8 = 1

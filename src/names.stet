@@ -1,6 +1,7 @@
 // What a card may be called, and what's said about a name that's refused.
 import ./card { Name }
 import ./fields { Field }
+import ./mistake { Mistake, code_point }
 import ./whitespace
 
 pub spec fn is_name(text: Str) -> Bool {
@@ -17,7 +18,7 @@ fn why_unprintable(name: Str) -> Text {
   chars = name.char_list()
   var reasons = List<Text>()
   if chars.find_where(char => char.is_unsafe_to_print()) is some(at) {
-    reasons.push("has a control character, {fields.code_point(chars[at])}, {place_in(name, at)}")
+    reasons.push("has a control character, {code_point(chars[at])}, {place_in(name, at)}")
   }
 
   if chars.find('\u{fffd}') is some(at) {
@@ -29,12 +30,12 @@ fn why_unprintable(name: Str) -> Text {
 
 // Reads the name on a "card:" line.
 pub fn read(field: Field) -> Name {
-  if field.value.is_blank() { fail field.mistake("the card has no name") }
+  if field.value.is_blank() { fail Mistake.at(field, "the card has no name") }
 
   // A name is printed as it is, and a control character could hide the direction on a terminal.
   // Bytes that aren't UTF-8 arrive here as U+FFFD.
   if field.value.chars.any(char => char.is_unsafe_to_print() or char == '\u{fffd}') {
-    fail field.mistake(why_unprintable(field.value))
+    fail Mistake.at(field, why_unprintable(field.value))
   }
 
   // CR and LF are control characters, so the name stays on its line.

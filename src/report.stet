@@ -3,7 +3,8 @@ import ./table { Table, Spacing }
 import ./card { Card, Direction }
 import ./card_file { CardLines }
 import ./conversion { Fault }
-import ./fields { Field, Mistake }
+import ./fields { Field }
+import ./mistake { Mistake }
 import ./numbers { Code, Length, Measurement }
 import ./sheet
 import ./stamping

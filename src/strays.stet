@@ -1,6 +1,7 @@
 // A card ends with its line of cuts, so any of its lines that comes straight after one is a stray.
 // Each stray gets one complaint, since it may begin a card whose "card:" is mistyped.
-import ./fields { Field, Mistake }
+import ./fields { Field }
+import ./mistake { Mistake }
 
 part proofs/stray_values
 
@@ -45,8 +46,8 @@ fn complaint(stray: Field, held_back: Str?) -> Mistake {
   claim result.line == stray.line
   claim if held_back is some(name) { holds_back(result.message, name) }
 
-  name = held_back else return stray.mistake(expected_next_card)
-  stray.mistake("{expected_next_card}, so \"{name}\" is held back")
+  name = held_back else return Mistake.at(stray, expected_next_card)
+  Mistake.at(stray, "{expected_next_card}, so \"{name}\" is held back")
 }
 
 // `held_back` is the card's name, if nothing else is wrong with its syntax. The first complaint

@@ -1,7 +1,9 @@
 // Reads a table from its text.
 import ./table { Table, CutCount, Spacing }
 import ./card { Direction }
-import ./fields { Field, Mistake }
+import ./field_numbers
+import ./fields { Field }
+import ./mistake { Mistake }
 import ./numbers { Code, Length, Measurement }
 
 // What a line of the table gives a value for.
@@ -112,31 +114,34 @@ fn read_subject(field: Field) -> Subject {
   }
 
   if field.is_labeled("spacing") {
-    fail field.mistake(
+    fail Mistake.at(
+      field,
       `expected "spacing from handle:" or "spacing from tip:", `
-        + "since a guess could produce a backward key"
+        + "since a guess could produce a backward key",
     )
   }
 
   if field.label.cut(' ') is (first_word, some(word)) and first_word.equals_no_case_ascii("code") {
-    return :entry(field.code(word))
+    return :entry(field_numbers.code(field, word))
   }
 
-  fail field.mistake(
+  fail Mistake.at(
+    field,
     `expected "tolerance:", "max step:", "cuts:", "spacing from handle:", "spacing from tip:" `
-      + `or an entry such as "code 3: 0.290"`
+      + `or an entry such as "code 3: 0.290"`,
   )
 }
 
 fn read_max_step(field: Field) -> Int {
-  field.value.parse_digits(10) else fail field.mistake(
-    "\"{field.value}\" isn't a maximum step: write a whole number such as 7"
+  field.value.parse_digits(10) else fail Mistake.at(
+    field,
+    "\"{field.value}\" isn't a maximum step: write a whole number such as 7",
   )
 }
 
 fn read_cut_count(field: Field) -> CutCount {
   if field.value.parse_digits(10) is some(count) and count >= 1 { return count }
-  fail field.mistake("\"{field.value}\" isn't a number of cuts: write a whole number from 1")
+  fail Mistake.at(field, "\"{field.value}\" isn't a number of cuts: write a whole number from 1")
 }
 
 fn read_spacing(field: Field) -> Spacing {
@@ -146,18 +151,19 @@ fn read_spacing(field: Field) -> Spacing {
   claim if fails mistake { mistake.line == field.line }
 
   words = field.value.words().list()
-  distances = words.map(word => field.measurement(word))
+  distances = words.map(word => field_numbers.measurement(field, word))
   prove every at, word in words {
     distances[at].written == word and numbers.is_measurement(word)
   }
 
   prove every at, word in words { Length.read(word) == distances[at].length }
-  if distances.is_empty() { fail field.mistake("the spacing has no distances") }
+  if distances.is_empty() { fail Mistake.at(field, "the spacing has no distances") }
   for at in 1..distances.size {
     if distances[at].length <= distances[at - 1].length {
-      fail field.mistake(
+      fail Mistake.at(
+        field,
         "{distances[at].written} follows {distances[at - 1].written}, "
-          + "but each distance must be greater than the one before"
+          + "but each distance must be greater than the one before",
       )
     }
   }
@@ -168,7 +174,7 @@ fn read_spacing(field: Field) -> Spacing {
 
 fn refuse_repeat(field: Field, label: Str, earlier: [Field]) {
   if earlier.first_where(other => other.is_labeled(label)) is some(first) {
-    fail field.mistake("\"{label}\" was already given on line {first.line}")
+    fail Mistake.at(field, "\"{label}\" was already given on line {first.line}")
   }
 }
 
@@ -240,7 +246,7 @@ fn read_lines(lines: [Field]) -> Table {
     match read_subject(field) {
       :tolerance => {
         refuse_repeat(field, "tolerance", lines[..at])
-        tolerance = field.measurement(field.value).length
+        tolerance = field_numbers.measurement(field, field.value).length
       }
       :max_step => {
         refuse_repeat(field, "max step", lines[..at])
@@ -253,14 +259,17 @@ fn read_lines(lines: [Field]) -> Table {
       :spacing => {
         if spacing is not none {
           first = line_giving(lines[..at], :spacing)
-          fail field.mistake("the spacing was already given on line {first.line}")
+          fail Mistake.at(field, "the spacing was already given on line {first.line}")
         }
 
         spacing = read_spacing(field)
       }
       :entry(code) => {
-        if depths.has(code) { fail field.mistake("code {code} is already in the table") }
-        depths[code] = field.measurement(field.value)
+        if depths.has(code) {
+          fail Mistake.at(field, "code {code} is already in the table")
+        }
+
+        depths[code] = field_numbers.measurement(field, field.value)
       }
     }
   }
@@ -272,9 +281,10 @@ fn read_lines(lines: [Field]) -> Table {
   if spacing is some(given) {
     size = given.distances.size
     if cut_count is some(count) and count != size {
-      fail line_giving(lines, :spacing).mistake(
+      fail Mistake.at(
+        line_giving(lines, :spacing),
         "the spacing has {size} {if size == 1 { "distance" } else { "distances" }}, "
-          + "but \"cuts:\" says {count}"
+          + "but \"cuts:\" says {count}",
       )
     }
 
@@ -323,8 +333,9 @@ pub fn read(text: Str) -> Table {
   lines = fields.read(text)
   written = read_lines(lines)
   disorder = written.disorder() else return written
-  fail line_giving(lines, :entry(disorder.code)).mistake(
+  fail Mistake.at(
+    line_giving(lines, :entry(disorder.code)),
     "{written.entries_text([disorder.code])} follows {written.entries_text(disorder.earlier)}, "
-      + "but the measurements must all rise, or all fall, with the code"
+      + "but the measurements must all rise, or all fall, with the code",
   )
 }
