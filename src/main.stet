@@ -6,10 +6,10 @@ import cli
 import io
 import printf
 import system
-import ./table_file
 import ./fields
 import ./mistake { Mistake }
 import ./report { Form, Report }
+import ./table_file
 
 const card_rejected: u8 = 1
 const cannot_start: u8 = 2
@@ -72,30 +72,39 @@ fn read_text(path: Path?) -> Text {
 }
 
 // A message may quote the input, so it's cleared of anything that a terminal would act on.
-fn print_mistake(file_name: Str, mistake: Mistake) {
+fn print_message(file_name: Str, line: Int?, message: Str) {
   claim io.print_error.calls.size == 1
   claim before io.print_error(text) { last printf.replace_control_chars returned text }
   claim before printf.replace_control_chars(text) {
-    if mistake.line is some(line) {
-      text == file_name + ":" + signed_decimal(line) + ": " + mistake.message
+    if line is some(number) {
+      text == file_name + ":" + signed_decimal(number) + ": " + message
     } else {
-      text == file_name + ": " + mistake.message
+      text == file_name + ": " + message
     }
   }
 
-  place = if mistake.line is some(line) { "{file_name}:{line}" } else { "{file_name}" }
-  io.print_error(printf.replace_control_chars("{place}: {mistake.message}"))
+  place = if line is some(number) { "{file_name}:{number}" } else { "{file_name}" }
+  io.print_error(printf.replace_control_chars("{place}: {message}"))
+}
+
+fn print_mistake(file_name: Str, mistake: Mistake) {
+  claim print_message.calls.size == 1 and io.print_error.calls.size == 1
+  claim before print_message(name, line, message) {
+    name == file_name and line == mistake.line and message == mistake.message
+  }
+
+  print_message(file_name, mistake.line, mistake.message)
 }
 
 // A file that's cut short in a line may still be read, as another key. But many editors leave the
 // last line unended, so it isn't refused.
 fn warn_if_unended(file_name: Str, text: Str) {
-  claim print_mistake.calls.size == if fields.unended_line(text) is none { 0 } else { 1 }
-  claim before print_mistake(_, warning) { warning.line == fields.unended_line(text) }
+  claim print_message.calls.size == if fields.unended_line(text) is none { 0 } else { 1 }
+  claim before print_message(_, line, _) { line == fields.unended_line(text) }
 
   line = fields.unended_line(text) else return
   message = "warning: the last line has no line ending, so check that it isn't cut short"
-  print_mistake(file_name, Mistake { line, message })
+  print_message(file_name, line, message)
 }
 
 // Returns 0, or else says that the text was lost and returns the exit code for that.
