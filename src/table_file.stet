@@ -1,13 +1,26 @@
 // Reads a table from its text.
-import ./table { Table, CutCount, Spacing }
 import ./card { Direction }
 import ./field_numbers
 import ./fields { Field }
 import ./mistake { Mistake }
 import ./numbers { Code, Length, Measurement }
+import ./table { Table, CutCount, Spacing }
 
 // What a line of the table gives a value for.
 type Subject = tolerance | max_step | cut_count | spacing | entry(Code)
+
+// The values that a table's lines have given so far, and each of those lines' subjects, in order.
+data Draft {
+  subjects: List<Subject> = [],
+  depths: Map<Code, Measurement> = Map(),
+  tolerance: Length? = none,
+  max_step: Int? = none,
+  cut_count: CutCount? = none,
+  spacing: Spacing? = none,
+}
+
+// A table as it's written, in order or not, and the subject of each of its lines.
+data Written { table: Table, subjects: List<Subject> }
 
 // The way that a spacing line's distances run. It's none for any other line.
 spec fn direction_of(field: Field) -> Direction? {
@@ -102,6 +115,33 @@ spec fn agrees_with(table: Table, field: Field) -> Bool {
   }
 }
 
+spec fn are_subjects_of(subjects: [Subject], lines: [Field]) -> Bool {
+  subjects.size == lines.size and every at, field in lines { subject_of(field) == subjects[at] }
+}
+
+// The draft has the value that this line gives.
+spec fn Draft.agrees_with(self, field: Field) -> Bool {
+  subject = subject_of(field) else return false
+  match subject {
+    :tolerance => Length.read(field.value) == @tolerance
+    :max_step => field.value.parse_digits(10) == @max_step
+    :cut_count => @cut_count is some(count) and field.value.parse_digits(10) == count
+    :spacing => @spacing is some(spacing) and is_spacing_on(spacing, field)
+    :entry(code) => @depths.get(code) is some(entry) and entry.written == field.value
+  }
+}
+
+// The draft has what each of these lines gives, and nothing else.
+spec fn Draft.is_read_from(self, lines: [Field]) -> Bool {
+  are_subjects_of(@subjects, lines)
+    and (every code: Code { @depths.has(code) == gives(lines, :entry(code)) })
+    and (@tolerance is not none) == gives(lines, :tolerance)
+    and (@max_step is not none) == gives(lines, :max_step)
+    and (@cut_count is not none) == gives(lines, :cut_count)
+    and (@spacing is not none) == gives(lines, :spacing)
+    and every field in lines { @agrees_with(field) }
+}
+
 fn read_subject(field: Field) -> Subject {
   claim if succeeds { subject_of(field) == result } else { subject_of(field) is none }
   claim if fails mistake { mistake.line == field.line }
@@ -172,30 +212,112 @@ fn read_spacing(field: Field) -> Spacing {
   Spacing { direction: if is_from_tip { :tip_to_handle } else { :handle_to_tip }, distances }
 }
 
-fn refuse_repeat(field: Field, label: Str, earlier: [Field]) {
-  if earlier.first_where(other => other.is_labeled(label)) is some(first) {
-    fail Mistake.at(field, "\"{label}\" was already given on line {first.line}")
+fn Draft.has(self, subject: Subject) -> Bool {
+  match subject {
+    :tolerance => @tolerance is not none
+    :max_step => @max_step is not none
+    :cut_count => @cut_count is not none
+    :spacing => @spacing is not none
+    :entry(code) => @depths.has(code)
   }
+}
+
+fn Draft.read_value(edit self, subject: Subject, field: Field) {
+  proved require subject_of(field) == subject
+
+  match subject {
+    :tolerance => @tolerance = field_numbers.measurement(field, field.value).length
+    :max_step => @max_step = read_max_step(field)
+    :cut_count => @cut_count = read_cut_count(field)
+    :spacing => @spacing = read_spacing(field)
+    :entry(code) => @depths[code] = field_numbers.measurement(field, field.value)
+  }
+
+  @subjects.push(subject)
+}
+
+// This searches from the start, so it's only for the one complaint that a table gets.
+fn line_giving(lines: [Field], subjects: [Subject], subject: Subject) -> Field {
+  proved require are_subjects_of(subjects, lines), gives(lines, subject)
+  claim never panics
+  claim lines.has(result) and subject_of(result) == subject
+
+  lines[subjects.find(subject) else panic("a line gives the subject")]
+}
+
+// `first` is the number of the line that first gave the subject.
+table already_given(subject: Subject, first: Int) -> Text {
+  :tolerance   | _ => "\"tolerance\" was already given on line {first}"
+  :max_step    | _ => "\"max step\" was already given on line {first}"
+  :cut_count   | _ => "\"cuts\" was already given on line {first}"
+  :spacing     | _ => "the spacing was already given on line {first}"
+  :entry(code) | _ => "code {code} is already in the table"
+}
+
+// Fails at the first line that's wrong. A repeat is refused before its value is read.
+fn read_draft(lines: [Field]) -> Draft {
+  claim never panics
+  claim succeeds == is_right_up_to(lines, lines.size)
+  claim if succeeds { result.is_read_from(lines) }
+  claim if fails mistake {
+    mistake.line is not none and every at in 0..lines.size {
+      if is_right_up_to(lines, at) and not is_right(lines, at) { mistake.line == lines[at].line }
+    }
+  }
+
+  var draft = Draft {}
+  for at, field in lines {
+    invariant is_right_up_to(lines, at)
+    invariant draft.is_read_from(lines[..at])
+
+    subject = read_subject(field)
+    if draft.has(subject) {
+      first = line_giving(lines[..at], draft.subjects, subject)
+      fail Mistake.at(field, already_given(subject, first.line))
+    }
+
+    draft.read_value(subject, field)
+  }
+
+  draft
+}
+
+// A spacing says how many cuts a key has, and any "cuts:" line has to agree with it.
+fn Draft.agreed_cut_count(self, lines: [Field]) -> CutCount? {
+  proved require @is_read_from(lines), is_right_up_to(lines, lines.size)
+
+  size = @spacing?.distances.size else return @cut_count
+  if @cut_count is some(count) and count != size {
+    fail Mistake.at(
+      line_giving(lines, @subjects, :spacing),
+      "the spacing has {size} {if size == 1 { "distance" } else { "distances" }}, "
+        + "but \"cuts:\" says {count}",
+    )
+  }
+
+  size
 }
 
 fn missing(what: Str) -> Mistake { Mistake { line: none, message: "the table has no {what}" } }
 
-// Reads the table as it's written, in order or not. Fails with its first mistake.
-fn read_lines(lines: [Field]) -> Table {
+// Fails with the table's first mistake, but doesn't judge its order.
+fn read_lines(lines: [Field]) -> Written {
   claim never panics
+  claim if succeeds { are_subjects_of(result.subjects, lines) }
 
   // The table has what each line gives, and no entry, cut count or spacing that isn't on a line.
   claim if succeeds {
-    every field in lines { agrees_with(result, field) }
+    every field in lines { agrees_with(result.table, field) }
   }
 
   claim if succeeds {
-    every code, _ in result.depths { gives(lines, :entry(code)) }
+    every code, _ in result.table.depths { gives(lines, :entry(code)) }
   }
 
   claim if succeeds {
-    (result.spacing is not none) == gives(lines, :spacing)
-      and (result.cut_count is not none) == (gives(lines, :cut_count) or gives(lines, :spacing))
+    (result.table.spacing is not none) == gives(lines, :spacing)
+      and (result.table.cut_count is not none)
+        == (gives(lines, :cut_count) or gives(lines, :spacing))
   }
 
   // A table is read exactly when each line is right, nothing is left out, and the counts agree.
@@ -223,90 +345,16 @@ fn read_lines(lines: [Field]) -> Table {
     }
   }
 
-  var depths = Map<Code, Measurement>(), tolerance: Length? = none, max_step: Int? = none
-  var cut_count: CutCount? = none, spacing: Spacing? = none
-  for at, field in lines {
-    invariant is_right_up_to(lines, at)
-    invariant every code: Code { depths.has(code) == gives(lines[..at], :entry(code)) }
-    invariant (tolerance is not none) == gives(lines[..at], :tolerance)
-    invariant (max_step is not none) == gives(lines[..at], :max_step)
-    invariant (cut_count is not none) == gives(lines[..at], :cut_count)
-    invariant (spacing is not none) == gives(lines[..at], :spacing)
-    invariant every done in lines[..at] {
-      match subject_of(done) {
-        some(:tolerance) => Length.read(done.value) == tolerance
-        some(:max_step) => done.value.parse_digits(10) == max_step
-        some(:cut_count) => cut_count is some(count) and done.value.parse_digits(10) == count
-        some(:spacing) => spacing is some(given) and is_spacing_on(given, done)
-        some(:entry(code)) => depths.get(code) is some(entry) and entry.written == done.value
-        none => false
-      }
-    }
-
-    match read_subject(field) {
-      :tolerance => {
-        refuse_repeat(field, "tolerance", lines[..at])
-        tolerance = field_numbers.measurement(field, field.value).length
-      }
-      :max_step => {
-        refuse_repeat(field, "max step", lines[..at])
-        max_step = read_max_step(field)
-      }
-      :cut_count => {
-        refuse_repeat(field, "cuts", lines[..at])
-        cut_count = read_cut_count(field)
-      }
-      :spacing => {
-        if spacing is not none {
-          first = line_giving(lines[..at], :spacing)
-          fail Mistake.at(field, "the spacing was already given on line {first.line}")
-        }
-
-        spacing = read_spacing(field)
-      }
-      :entry(code) => {
-        if depths.has(code) {
-          fail Mistake.at(field, "code {code} is already in the table")
-        }
-
-        depths[code] = field_numbers.measurement(field, field.value)
-      }
-    }
+  draft = read_draft(lines)
+  if draft.depths.is_empty() { fail missing(`entries, such as "code 3: 0.290"`) }
+  prove gives(lines, :entry(draft.depths.keys()[0]))
+  tolerance = draft.tolerance else fail missing(`"tolerance:" line`)
+  max_step = draft.max_step else fail missing(`"max step:" line`)
+  cut_count = draft.agreed_cut_count(lines)
+  Written {
+    table: Table { depths: draft.depths, tolerance, max_step, cut_count, spacing: draft.spacing },
+    subjects: draft.subjects,
   }
-
-  if depths.is_empty() { fail missing(`entries, such as "code 3: 0.290"`) }
-  prove gives(lines, :entry(depths.keys()[0]))
-  given_tolerance = tolerance else fail missing(`"tolerance:" line`)
-  given_max_step = max_step else fail missing(`"max step:" line`)
-  if spacing is some(given) {
-    size = given.distances.size
-    if cut_count is some(count) and count != size {
-      fail Mistake.at(
-        line_giving(lines, :spacing),
-        "the spacing has {size} {if size == 1 { "distance" } else { "distances" }}, "
-          + "but \"cuts:\" says {count}",
-      )
-    }
-
-    cut_count = size
-  }
-
-  Table { depths, tolerance: given_tolerance, max_step: given_max_step, cut_count, spacing }
-}
-
-fn line_giving(lines: [Field], subject: Subject) -> Field {
-  proved require gives(lines, subject)
-  claim never panics
-  claim if succeeds { lines.has(result) and subject_of(result) == subject }
-  claim if fails {
-    any field in lines { subject_of(field) is none }
-  }
-
-  for field in lines {
-    if read_subject(field) == subject { return field }
-  }
-
-  panic("a line gives the subject")
 }
 
 // Fails with the file's first mistake. The order is only judged once there's no other.
@@ -319,23 +367,23 @@ pub fn read(text: Str) -> Table {
   spec given = fields.read(text)
   claim if read_lines(given) fails mistake { fails mistake }
   claim if read_lines(given) returns as_written {
-    succeeds == as_written.is_in_order()
-      and (if succeeds { identical(result, as_written) })
+    succeeds == as_written.table.is_in_order()
+      and (if succeeds { identical(result, as_written.table) })
       and if fails mistake {
         any field in given {
           mistake.line == field.line
             and subject_of(field) is some(:entry(code))
-            and as_written.breaks_order_at(code)
+            and as_written.table.breaks_order_at(code)
         }
       }
   }
 
   lines = fields.read(text)
-  written = read_lines(lines)
-  disorder = written.disorder() else return written
+  Written { table, subjects } = read_lines(lines)
+  disorder = table.disorder() else return table
   fail Mistake.at(
-    line_giving(lines, :entry(disorder.code)),
-    "{written.entries_text([disorder.code])} follows {written.entries_text(disorder.earlier)}, "
+    line_giving(lines, subjects, :entry(disorder.code)),
+    "{table.entries_text([disorder.code])} follows {table.entries_text(disorder.earlier)}, "
       + "but the measurements must all rise, or all fall, with the code",
   )
 }
