@@ -8,8 +8,9 @@ import printf
 import system
 import ./fields
 import ./mistake { Mistake }
-import ./report { Form, Report }
+import ./report { Report }
 import ./table_file
+import ./verdict { Form }
 
 const card_rejected: u8 = 1
 const cannot_start: u8 = 2
@@ -223,7 +224,7 @@ fn main() -> u8 {
   }
 
   form: Form = if options.sheet { :sheet } else { :card }
-  if not report.can_print(table, form) {
+  if not verdict.can_print(table, form) {
     message = "the table has no spacing, which --sheet needs"
     print_mistake(options.table.text(), Mistake { line: none, message })
     return cannot_start

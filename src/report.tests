@@ -1,5 +1,6 @@
-import ./table { CutCount }
+import ./numbers { Length }
 import ./samples { sample_table }
+import ./table { CutCount }
 
 fn complaints(
   cuts: Str,

@@ -2,7 +2,7 @@
 //
 // The claim compares the words that came in with the words that go out. It names none of the steps
 // in between, so that a slip in one of their claims can't hide here too.
-part of report
+part of verdict
 
 spec fn is_entry_for(table: Table, code_word: [u8], measurement_word: [u8]) -> Bool {
   code = code_word.parse_digits(10) else return false

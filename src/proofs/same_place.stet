@@ -2,7 +2,7 @@
 // the converted card wouldn't have.
 //
 // Like the claim in same_key, these compare the words that came in with the words that go out.
-part of report
+part of verdict
 
 // A card gets a sheet exactly when it would be converted, and otherwise the same complaints.
 pub proof fn same_cards_are_refused(table: Table, lines: CardLines) {

@@ -1,5 +1,5 @@
 // Running a card's codes together changes nothing, and never changes the key on a printed card.
-part of report
+part of verdict
 
 // The two lines differ only in that one has its digits run together, and the other has them apart.
 spec fn is_run_together(stamped: Field, spaced: Field, digits: [u8]) -> Bool {

@@ -1,0 +1,94 @@
+// Judges one card: reads it, converts it, and gives its printed form or its complaints.
+import ./card { Card }
+import ./card_file { CardLines }
+import ./conversion
+import ./fault_text
+import ./fields { Field }
+import ./mistake { Mistake }
+import ./numbers { Code, Length, Measurement }
+import ./sheet
+import ./stamping
+import ./strays
+import ./table { Table, Spacing }
+
+part proofs/mentioned, proofs/same_key, proofs/same_place, proofs/stamped
+
+// How a converted card is printed.
+pub type Form = card | sheet
+
+// What becomes of one card.
+pub type Verdict = printed(Text) | rejected(List<Mistake>)
+
+pub spec fn printed_in(verdict: Verdict) -> List<Text> {
+  if verdict is :printed(text) { [text] } else { [] }
+}
+
+pub spec fn complaints_in(verdict: Verdict) -> List<Mistake> {
+  if verdict is :rejected(mistakes) { mistakes } else { [] }
+}
+
+// A sheet can't be made without a spacing.
+pub fn can_print(table: Table, form: Form) -> Bool { form is :card or table.spacing is not none }
+
+// Either a card or its conversion is in codes.
+fn codes_of(written: Card, converted: Card) -> List<Code> {
+  proved require written.cuts is :codes(_) or converted.cuts is :codes(_)
+
+  if written.cuts is :codes(codes) { return codes }
+  if converted.cuts is :codes(codes) { codes } else { panic("measurements become codes") }
+}
+
+// Gives one card's printed form, or else what's wrong with it.
+pub fn judge(table: Table, lines: CardLines, form: Form) -> Verdict {
+  proved require can_print(table, form)
+  claim if result is :rejected(mistakes) { mistakes.size > 0 }
+
+  // A card that isn't well formed gets a complaint at the line that's at fault, and then only those
+  // about stray lines.
+  claim if card_file.line_at_fault(table, lines) is some(line) {
+    card_file.read(table, lines) fails malformed
+      and result == :rejected(malformed.mistakes)
+      and malformed.mistakes.size > 0
+      and malformed.mistakes[0].line == line
+  }
+
+  // Any other is printed as it was converted, or has each fault reported at its line of cuts.
+  claim if card_file.read(table, lines) returns read {
+    match conversion.convert(table, read.card) {
+      :converted(output) => result is :printed(text) and match form {
+        :card => output.is_printed_as(text)
+        :sheet => table.spacing is some(spacing)
+          and sheet.is_sheet(text, table, spacing, read.card, codes_of(read.card, output))
+      }
+      :refused(faults) => result is :rejected(mistakes)
+        and mistakes.size == faults.size
+        and every at, mistake in mistakes {
+          mistake.line == lines[2].line
+            and fault_text.points_to(mistake.message, faults[at], read.card.direction)
+        }
+    }
+  }
+
+  // No card goes missing unnoticed: its first complaint is at one of its own three lines, or names
+  // it.
+  claim if result is :rejected([first, ..]) {
+    (any own in lines.first_items(3) { first.line == own.line })
+      or strays.holds_back(first.message, lines[0].value)
+  }
+
+  read = card_file.read(table, lines) catch malformed { return :rejected(malformed.mistakes) }
+
+  match conversion.convert(table, read.card) {
+    :converted(output) => :printed(match form {
+      :card => output.text()
+      :sheet => {
+        spacing = table.spacing else panic("a sheet has a spacing")
+        sheet.text(table, spacing, read.card, codes_of(read.card, output))
+      }
+    })
+    :refused(faults) => :rejected(faults.map(fault => Mistake {
+      line: read.cuts_line,
+      message: fault_text.describe(fault, table, read.card.direction),
+    }))
+  }
+}
