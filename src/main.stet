@@ -7,10 +7,10 @@ import io
 import printf
 import system
 import ./fields
+import ./job { Job }
 import ./mistake { Mistake }
 import ./report { Report }
 import ./table_file
-import ./verdict { Form }
 
 const card_rejected: u8 = 1
 const cannot_start: u8 = 2
@@ -157,25 +157,25 @@ fn main() -> u8 {
   claim after table_file.read(_) failed mistake { print_mistake(_, mistake) called }
 
   // Nothing is converted by a table whose measurements don't all rise, or all fall, with the code.
-  claim before report.convert_cards(table, _, _) { table.is_in_order() }
+  claim before report.convert_cards(job, _) { job.table.is_in_order() }
 
   // What's delivered is the conversion of the cards that were read, by the table that was read.
   claim before table_file.read(text) { read_text.calls.size == 1 and last read_text returned text }
-  claim before report.convert_cards(table, text, _) {
+  claim before report.convert_cards(job, text) {
     read_text.calls.size == 2
       and last read_text returned text
       and last table_file.read returned read
-      and identical(read, table)
+      and identical(read, job.table)
   }
 
   // Each file gets any warning once, before it's used and so before its complaints.
   claim before table_file.read(text) { last warn_if_unended(_, text) returned _ }
-  claim before report.convert_cards(_, text, _) { last warn_if_unended(_, text) returned _ }
+  claim before report.convert_cards(_, text) { last warn_if_unended(_, text) returned _ }
   claim before warn_if_unended(_, _) { warn_if_unended.calls.size < read_text.calls.size }
 
   // Sheets are printed exactly when they're asked for.
-  claim before report.convert_cards(_, _, form) {
-    last cli.read<Options> returned given and (form is :sheet) == given.sheet
+  claim before report.convert_cards(job, _) {
+    last cli.read<Options> returned given and (job.form is :sheet(_)) == given.sheet
   }
 
   claim before deliver(outcome, _) { last report.convert_cards returned outcome }
@@ -223,8 +223,8 @@ fn main() -> u8 {
     return cannot_start
   }
 
-  form: Form = if options.sheet { :sheet } else { :card }
-  if not verdict.can_print(table, form) {
+  asked_for: Job? = if options.sheet { Job.for_sheets(table) } else { Job.for_cards(table) }
+  job = asked_for else {
     message = "the table has no spacing, which --sheet needs"
     print_mistake(options.table.text(), Mistake { line: none, message })
     return cannot_start
@@ -237,5 +237,5 @@ fn main() -> u8 {
 
   cards_name = cards_file?.text() else "<stdin>"
   warn_if_unended(cards_name, cards_text)
-  deliver(report.convert_cards(table, cards_text, form), cards_name)
+  deliver(report.convert_cards(job, cards_text), cards_name)
 }

@@ -9,7 +9,7 @@ fn complaints(
   cut_count: CutCount? = none,
 ) -> List<Text> {
   text = "card: A\ndirection: {direction}\n\n{cuts}\n"
-  report = convert_cards(sample_table(tolerance, cut_count), text, :card)
+  report = convert_cards(Job.for_cards(sample_table(tolerance, cut_count)), text)
   expect report.output == ""
   expect report.mistakes.all(mistake => mistake.line == 4)
   report.mistakes.map(mistake => mistake.message)
@@ -57,14 +57,14 @@ test "a line of cuts that can't be read isn't counted" {
 
 test "good cards are converted around a bad one" {
   text = "card: A\ndirection: handle to tip\ncodes: 1 2\ncard:\ncard: C\ndirection: tip to handle\nmeasurements: 0.26"
-  expect convert_cards(sample_table(), text, :card) == Report {
+  expect convert_cards(Job.for_cards(sample_table()), text) == Report {
     output: "card: A\ndirection: handle to tip\nmeasurements: 0.320 0.305\n\ncard: C\ndirection: tip to handle\ncodes: 5\n",
     mistakes: [Mistake { line: 4, message: "the card has no name" }],
   }
 }
 
 test "a file with no cards is a mistake" {
-  expect convert_cards(sample_table(), each("", "# Nothing yet\n\n"), :card)
+  expect convert_cards(Job.for_cards(sample_table()), each("", "# Nothing yet\n\n"))
     == Report { output: "", mistakes: [Mistake { line: none, message: "there are no cards" }] }
 }
 
@@ -73,9 +73,11 @@ const syntax: List<Text> = ["", "#", ":", " ", "\r", "\u{2028}", "\u{feff}", "ca
 
 test "whatever its name, a printed card converts back to the same card" (start: Text, end: Text) {
   name = start + each(syntax) + end
-  there =
-    convert_cards(sample_table(), "card: {name}\ndirection: tip to handle\ncodes: 1 3 2\n", :card)
-  back = convert_cards(sample_table(), there.output, :card)
+  there = convert_cards(
+    Job.for_cards(sample_table()),
+    "card: {name}\ndirection: tip to handle\ncodes: 1 3 2\n",
+  )
+  back = convert_cards(Job.for_cards(sample_table()), there.output)
   expect back.output
     == there.output.replace("\nmeasurements: 0.320 0.290 0.305\n", "\ncodes: 1 3 2\n")
   expect there.output == "" or back.mistakes.is_empty()
@@ -97,7 +99,7 @@ table Line   | text: Str                  | is_cuts: Bool | is_skipped: Bool {
 test "each line after a line of cuts begins a card or gets one complaint" (drawn: List<Line>) {
   start: List<Line> = each([], [:name, :direction], [:name, :direction, :codes])
   lines = start + drawn
-  report = convert_cards(sample_table(), lines.map(line => "{line.text}\n").join(""), :card)
+  report = convert_cards(Job.for_cards(sample_table()), lines.map(line => "{line.text}\n").join(""))
   numbers = report.mistakes.filter_map(mistake => mistake.line)
   expect numbers.is_sorted()
 

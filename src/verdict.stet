@@ -4,6 +4,7 @@ import ./card_file { CardLines }
 import ./conversion
 import ./fault_text
 import ./fields { Field }
+import ./job { Job }
 import ./mistake { Mistake }
 import ./numbers { Code, Length, Measurement }
 import ./sheet
@@ -12,9 +13,6 @@ import ./strays
 import ./table { Table, Spacing }
 
 part proofs/mentioned, proofs/same_key, proofs/same_place, proofs/stamped
-
-// How a converted card is printed.
-pub type Form = card | sheet
 
 // What becomes of one card.
 pub type Verdict = printed(Text) | rejected(List<Mistake>)
@@ -27,9 +25,6 @@ pub spec fn complaints_in(verdict: Verdict) -> List<Mistake> {
   if verdict is :rejected(mistakes) { mistakes } else { [] }
 }
 
-// A sheet can't be made without a spacing.
-pub fn can_print(table: Table, form: Form) -> Bool { form is :card or table.spacing is not none }
-
 // Either a card or its conversion is in codes.
 fn codes_of(written: Card, converted: Card) -> List<Code> {
   proved require written.cuts is :codes(_) or converted.cuts is :codes(_)
@@ -39,26 +34,25 @@ fn codes_of(written: Card, converted: Card) -> List<Code> {
 }
 
 // Gives one card's printed form, or else what's wrong with it.
-pub fn judge(table: Table, lines: CardLines, form: Form) -> Verdict {
-  proved require can_print(table, form)
+pub fn judge(job: Job, lines: CardLines) -> Verdict {
   claim if result is :rejected(mistakes) { mistakes.size > 0 }
 
   // A card that isn't well formed gets a complaint at the line that's at fault, and then only those
   // about stray lines.
-  claim if card_file.line_at_fault(table, lines) is some(line) {
-    card_file.read(table, lines) fails malformed
+  claim if card_file.line_at_fault(job.table, lines) is some(line) {
+    card_file.read(job.table, lines) fails malformed
       and result == :rejected(malformed.mistakes)
       and malformed.mistakes.size > 0
       and malformed.mistakes[0].line == line
   }
 
   // Any other is printed as it was converted, or has each fault reported at its line of cuts.
-  claim if card_file.read(table, lines) returns read {
-    match conversion.convert(table, read.card) {
-      :converted(output) => result is :printed(text) and match form {
+  claim if card_file.read(job.table, lines) returns read {
+    match conversion.convert(job.table, read.card) {
+      :converted(output) => result is :printed(text) and match job.form {
         :card => output.is_printed_as(text)
-        :sheet => table.spacing is some(spacing)
-          and sheet.is_sheet(text, table, spacing, read.card, codes_of(read.card, output))
+        :sheet(spacing) =>
+          sheet.is_sheet(text, job.table, spacing, read.card, codes_of(read.card, output))
       }
       :refused(faults) => result is :rejected(mistakes)
         and mistakes.size == faults.size
@@ -76,19 +70,16 @@ pub fn judge(table: Table, lines: CardLines, form: Form) -> Verdict {
       or strays.holds_back(first.message, lines[0].value)
   }
 
-  read = card_file.read(table, lines) catch malformed { return :rejected(malformed.mistakes) }
+  read = card_file.read(job.table, lines) catch malformed { return :rejected(malformed.mistakes) }
 
-  match conversion.convert(table, read.card) {
-    :converted(output) => :printed(match form {
+  match conversion.convert(job.table, read.card) {
+    :converted(output) => :printed(match job.form {
       :card => output.text()
-      :sheet => {
-        spacing = table.spacing else panic("a sheet has a spacing")
-        sheet.text(table, spacing, read.card, codes_of(read.card, output))
-      }
+      :sheet(spacing) => sheet.text(job.table, spacing, read.card, codes_of(read.card, output))
     })
     :refused(faults) => :rejected(faults.map(fault => Mistake {
       line: read.cuts_line,
-      message: fault_text.describe(fault, table, read.card.direction),
+      message: fault_text.describe(fault, job.table, read.card.direction),
     }))
   }
 }

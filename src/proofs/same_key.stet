@@ -53,7 +53,7 @@ spec fn has_the_same_cuts(table: Table, written: Field, printed_line: [u8]) -> B
 }
 
 pub proof fn printed_key_is_the_written_key(table: Table, lines: CardLines) {
-  claim if judge(table, lines, :card) is :printed(text) {
+  claim if judge(Job.for_cards(table), lines) is :printed(text) {
     printed = text.line_list()
     lines.size == 3
       and printed.size == 3
@@ -64,7 +64,7 @@ pub proof fn printed_key_is_the_written_key(table: Table, lines: CardLines) {
       and (table.cut_count is none or table.cut_count == printed[2].word_list().size - 1)
   }
 
-  if judge(table, lines, :card) is :printed(text) {
+  if judge(Job.for_cards(table), lines) is :printed(text) {
     prove card_file.read(table, lines) returns _
     if card_file.read(table, lines) returns read {
       if conversion.convert(table, read.card) is :converted(output) {

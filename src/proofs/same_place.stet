@@ -5,10 +5,11 @@
 part of verdict
 
 // A card gets a sheet exactly when it would be converted, and otherwise the same complaints.
-pub proof fn same_cards_are_refused(table: Table, lines: CardLines) {
-  require table.spacing is not none
-  claim (judge(table, lines, :sheet) is :printed(_)) == (judge(table, lines, :card) is :printed(_))
-  claim complaints_in(judge(table, lines, :sheet)) == complaints_in(judge(table, lines, :card))
+pub proof fn same_cards_are_refused(job: Job, lines: CardLines) {
+  require job.form is :sheet(_)
+  claim (judge(job, lines) is :printed(_))
+    == (judge(Job.for_cards(job.table), lines) is :printed(_))
+  claim complaints_in(judge(job, lines)) == complaints_in(judge(Job.for_cards(job.table), lines))
 }
 
 // The codes that were written, if the card has codes, or else those that are printed.
@@ -48,31 +49,31 @@ spec fn key_from_handle(table: Table, lines: CardLines, card_text: [u8]) -> List
   if lines[1].value.equals_no_case_ascii("handle to tip") { codes } else { codes.reversed() }
 }
 
-pub proof fn each_cut_is_at_its_place(table: Table, lines: CardLines) {
-  require table.spacing is not none
-  claim if judge(table, lines, :card) is :printed(card_text)
-      and judge(table, lines, :sheet) is :printed(sheet_text) {
-    is_laid_out(table, key_from_handle(table, lines, card_text), sheet_text)
+pub proof fn each_cut_is_at_its_place(job: Job, lines: CardLines) {
+  require job.form is :sheet(_)
+  claim if judge(Job.for_cards(job.table), lines) is :printed(card_text)
+      and judge(job, lines) is :printed(sheet_text) {
+    is_laid_out(job.table, key_from_handle(job.table, lines, card_text), sheet_text)
   }
 
-  if judge(table, lines, :card) is :printed(card_text)
-      and judge(table, lines, :sheet) is :printed(sheet_text) {
-    prove card_file.read(table, lines) returns _
-    if card_file.read(table, lines) returns read and table.spacing is some(spacing) {
-      if conversion.convert(table, read.card) is :converted(output) {
+  if judge(Job.for_cards(job.table), lines) is :printed(card_text)
+      and judge(job, lines) is :printed(sheet_text) {
+    prove card_file.read(job.table, lines) returns _
+    if card_file.read(job.table, lines) returns read and job.form is :sheet(spacing) {
+      if conversion.convert(job.table, read.card) is :converted(output) {
         spec codes = codes_of(read.card, output)
-        if read.card.cuts is :codes(_) { codes_are_as_written(table, lines[2]) }
+        if read.card.cuts is :codes(_) { codes_are_as_written(job.table, lines[2]) }
 
         // The sheet is made from the codes that are written or printed, and the stated direction.
-        prove code_words(table, lines[2], card_text) == codes.map(code => decimal(code))
+        prove code_words(job.table, lines[2], card_text) == codes.map(code => decimal(code))
         prove lines[1].value.equals_no_case_ascii("handle to tip")
           == (read.card.direction is :handle_to_tip)
         rows_are_laid_out(
-          table,
+          job.table,
           spacing,
           read.card,
           codes,
-          key_from_handle(table, lines, card_text),
+          key_from_handle(job.table, lines, card_text),
           sheet_text,
         )
       }
@@ -99,18 +100,18 @@ proof fn rows_are_laid_out(
 
 // Two cards of one key get the same distance and depth on each row, whichever ends they start from,
 // and whether they're in codes or measurements.
-pub proof fn either_end_gives_the_same_cuts(table: Table, one: CardLines, other: CardLines) {
-  require table.spacing is not none
-  claim if judge(table, one, :card) is :printed(one_card)
-      and judge(table, other, :card) is :printed(other_card)
-      and key_from_handle(table, one, one_card) == key_from_handle(table, other, other_card)
-      and judge(table, one, :sheet) is :printed(one_sheet)
-      and judge(table, other, :sheet) is :printed(other_sheet) {
+pub proof fn either_end_gives_the_same_cuts(job: Job, one: CardLines, other: CardLines) {
+  require job.form is :sheet(_)
+  claim if judge(Job.for_cards(job.table), one) is :printed(one_card)
+      and judge(Job.for_cards(job.table), other) is :printed(other_card)
+      and key_from_handle(job.table, one, one_card) == key_from_handle(job.table, other, other_card)
+      and judge(job, one) is :printed(one_sheet)
+      and judge(job, other) is :printed(other_sheet) {
     have_the_same_cuts(one_sheet, other_sheet)
   }
 
-  each_cut_is_at_its_place(table, one)
-  each_cut_is_at_its_place(table, other)
+  each_cut_is_at_its_place(job, one)
+  each_cut_is_at_its_place(job, other)
 }
 
 // Each row of the two sheets begins with the same distance, depth and code.

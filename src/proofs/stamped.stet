@@ -15,24 +15,23 @@ spec fn is_run_together(stamped: Field, spaced: Field, digits: [u8]) -> Bool {
 // A stamped card gets the same text, or the same complaints, as one with spaces between its digits,
 // unless it could be more than one key.
 pub proof fn stamped_card_is_the_spaced_card(
-  table: Table,
+  job: Job,
   stamped: CardLines,
   spaced: CardLines,
   digits: [u8],
-  form: Form,
 ) {
-  require can_print(table, form)
   require stamped.size == spaced.size >= 3 and is_run_together(stamped[2], spaced[2], digits)
   require every at in 0..stamped.size { at == 2 or stamped[at] == spaced[at] }
-  require digits.size == 1 or not stamping.is_whole_key(table, digits)
-  require not stamping.is_ambiguous(table, stamped[2])
-  claim judge(table, stamped, form) == judge(table, spaced, form)
+  require digits.size == 1 or not stamping.is_whole_key(job.table, digits)
+  require not stamping.is_ambiguous(job.table, stamped[2])
+  claim judge(job, stamped) == judge(job, spaced)
 
-  prove card_file.cut_words(table, stamped[2]) == card_file.cut_words(table, spaced[2])
-  prove card_file.line_at_fault(table, stamped) == card_file.line_at_fault(table, spaced)
+  prove card_file.cut_words(job.table, stamped[2]) == card_file.cut_words(job.table, spaced[2])
+  prove card_file.line_at_fault(job.table, stamped) == card_file.line_at_fault(job.table, spaced)
 
-  card_file.same_mistakes(table, stamped, spaced)
-  if card_file.read(table, stamped) returns one and card_file.read(table, spaced) returns other {
+  card_file.same_mistakes(job.table, stamped, spaced)
+  if card_file.read(job.table, stamped) returns one
+      and card_file.read(job.table, spaced) returns other {
     prove one.card.cuts == other.card.cuts
     prove identical(one, other)
   }
