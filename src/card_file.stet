@@ -213,6 +213,7 @@ pub fn read(table: Table, lines: CardLines) -> ReadCard {
       }
   }
 
+  // How the cuts are spelled makes no difference to a complaint about the name or the direction.
   claim if fails malformed
       and lines.size > 1
       and not (is_name_line(lines[0]) and is_direction_line(lines[1])) {

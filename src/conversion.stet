@@ -44,8 +44,8 @@ spec fn position(fault: Fault) -> Int {
   }
 }
 
-// The faults go along the key, so none is listed twice.
-spec fn is_in_order(faults: [Fault]) -> Bool {
+// Each fault is farther along than the one before, so none is listed twice.
+spec fn go_along_the_key(faults: [Fault]) -> Bool {
   every at in 1..faults.size { position(faults[at - 1]) < position(faults[at]) }
 }
 
@@ -77,7 +77,7 @@ fn fault_at(table: Table, cuts: Cuts, at: Size) -> Fault? {
 
 fn faults_of(table: Table, cuts: Cuts) -> List<Fault> {
   claim every fault: Fault { result.has(fault) == has_fault(table, cuts, fault) }
-  claim is_in_order(result)
+  claim go_along_the_key(result)
 
   var faults = List<Fault>()
   if table.cut_count is some(wanted) and cuts.count() != wanted {
@@ -132,7 +132,7 @@ pub fn convert(table: Table, card: Card) -> Outcome {
   // A card is refused only for faults that it has, and then each of them is listed once.
   claim if result is :refused(faults) {
     faults.size > 0
-      and is_in_order(faults)
+      and go_along_the_key(faults)
       and every fault: Fault { faults.has(fault) == has_fault(table, card.cuts, fault) }
   }
 

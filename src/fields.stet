@@ -7,18 +7,18 @@ import ./whitespace
 pub data Field { line: Int, label: Text, value: Text, hidden_break: Char? = none }
 
 // The text has the same words as what was written, in the same order, with one space between them.
-spec fn is_respaced(text: [u8], written: [u8]) -> Bool {
+spec fn has_words_of(text: [u8], written: [u8]) -> Bool {
   text.word_list() == written.word_list() and text == text.word_list().join(" ")
 }
 
 // The field's label is what comes before the line's first colon, and its value is the rest.
 spec fn is_read_from(field: Field, line: [u8]) -> Bool {
-  colon = line.find(':') else return field.label == "" and is_respaced(field.value, line)
-  is_respaced(field.label, line[..colon]) and is_respaced(field.value, line[colon + 1..])
+  colon = line.find(':') else return field.label == "" and has_words_of(field.value, line)
+  has_words_of(field.label, line[..colon]) and has_words_of(field.value, line[colon + 1..])
 }
 
-fn single_spaced(text: Str) -> Text {
-  claim is_respaced(result, text)
+fn collapse_spaces(text: Str) -> Text {
+  claim has_words_of(result, text)
 
   // No word is empty or has a space in it, so joining them keeps them apart.
   proof whitespace.joined_words_split(text.words().remaining())
@@ -55,8 +55,8 @@ pub fn read(text: Str) -> List<Field> {
 
     fields.push(Field {
       line: at + 1,
-      label: single_spaced(label),
-      value: single_spaced(value),
+      label: collapse_spaces(label),
+      value: collapse_spaces(value),
       hidden_break,
     })
   }

@@ -4,6 +4,8 @@
 type Small = Int where 0 <= it <= 3
 pub type Depth = Int where 0 <= it <= 9
 type Code = Int where 0 <= it <= 12
+type Step = Int where 0 <= it <= 12
+type ZeroCount = Int where 0 <= it <= 12
 type CutCount = Int where 1 <= it <= 4
 
 pub data Entry { code: Code, depth: Depth }
@@ -13,7 +15,7 @@ pub type Arrangement = as_drawn | rising | falling
 
 // The distances are 1, 2, 3 and so on. The last has this many zeros after its point, so that it may
 // be wider than its heading.
-pub data Spacing { starts_at_tip: Bool, count: CutCount, zeros: Code }
+pub data Spacing { starts_at_tip: Bool, count: CutCount, zeros: ZeroCount }
 
 // The entries may come in any order, skip codes and share a depth. The lines for the tolerance, the
 // maximum step, any cut count and any spacing go in among them, after as many lines as `limits_at`
@@ -23,7 +25,7 @@ pub data Table {
   rest: List<Entry>,
   arrangement: Arrangement = :as_drawn,
   tolerance: Small,
-  max_step: Code,
+  max_step: Step,
   cut_count: CutCount?,
   spacing: Spacing? = none,
   limits_at: (Small, Small, Small, Small) = (0, 1, 2, 3),

@@ -27,7 +27,7 @@ pub spec fn is_row(
     }
 }
 
-pub spec fn headings(spacing: Spacing, card: Card) -> [u8] {
+pub spec fn expected_headings(spacing: Spacing, card: Card) -> [u8] {
   (if spacing.direction is :handle_to_tip { "from handle" } else { "from tip" })
     + " depth code card cut"
     + if card.cuts is :measurements(_) { " measured" } else { "" }
@@ -52,7 +52,7 @@ pub spec fn is_sheet(
       == "rows: "
         + spacing.direction.words
         + if is_reversed { ", the reverse of the card" } else { ", as on the card" }
-    and lines[3].word_list() == headings(spacing, card).word_list()
+    and lines[3].word_list() == expected_headings(spacing, card).word_list()
     and every place, distance in spacing.distances {
       is_row(
         lines[4 + place],
@@ -65,8 +65,8 @@ pub spec fn is_sheet(
     }
 }
 
-fn heading(spacing: Spacing, card: Card) -> List<Text> {
-  claim result.join(" ") == headings(spacing, card)
+fn heading_cells(spacing: Spacing, card: Card) -> List<Text> {
+  claim result.join(" ") == expected_headings(spacing, card)
 
   var cells: List<Text> = ["from {spacing.direction.start}", "depth", "code", "card cut"]
   if card.cuts is :measurements(_) { cells.push("measured") }
@@ -105,12 +105,14 @@ pub fn text(table: Table, spacing: Spacing, card: Card, codes: [Code]) -> Text {
     "rows: {spacing.direction.words}, {order}",
   ]
 
-  titles = heading(spacing, card)
+  headings = heading_cells(spacing, card)
   rows = List.filled_by(codes.size, place => row(table, spacing, card, codes, place))
-  spec cells_of = rows
-  lines = top + columns.lined_up([titles] + rows, titles.size)
+
+  // The next line moves `rows`, so the proof keeps them under another name.
+  spec rows_before_move = rows
+  lines = top + columns.lined_up([headings] + rows, headings.size)
   proof whitespace.joined_lines_split(lines)
-  prove every place, cells in cells_of { lines[4 + place].bytes.word_list() == cells } by {
+  prove every place, cells in rows_before_move { lines[4 + place].bytes.word_list() == cells } by {
     whitespace.joined_words_split(cells)
   }
 

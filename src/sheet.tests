@@ -1,10 +1,10 @@
 import ./card { Cuts, Direction }
 import ./samples { measured, sample_table }
 
-fn sheet_of(spaced: Direction, gauged: Direction, cuts: Cuts) -> Text {
+fn sheet_of(rows: Direction, gauged: Direction, cuts: Cuts) -> Text {
   distances = ["2", "9.5", "13.3000000000"].map(word => measured(word))
   card = Card { name: "A", direction: gauged, cuts }
-  text(sample_table(), Spacing { direction: spaced, distances }, card, [1, 2, 4])
+  text(sample_table(), Spacing { direction: rows, distances }, card, [1, 2, 4])
 }
 
 test "a card that runs the spacing's way keeps its order" {

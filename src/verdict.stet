@@ -37,8 +37,8 @@ fn codes_of(written: Card, converted: Card) -> List<Code> {
 pub fn judge(job: Job, lines: CardLines) -> Verdict {
   claim if result is :rejected(mistakes) { mistakes.size > 0 }
 
-  // A card that isn't well formed gets a complaint at the line that's at fault, and then only those
-  // about stray lines.
+  // A card that isn't well formed gets just the complaints about its syntax, starting at the line
+  // that's at fault.
   claim if card_file.line_at_fault(job.table, lines) is some(line) {
     card_file.read(job.table, lines) fails malformed
       and result == :rejected(malformed.mistakes)
