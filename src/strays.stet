@@ -72,13 +72,6 @@ pub fn mistakes_in(lines: [Field], held_back: Str?) -> List<Mistake> {
   for at in 1..lines.size {
     invariant are_complaints(mistakes, lines, held_back, at)
     invariant mistakes.is_empty() == every done in 1..at { not is_stray(lines, done) }
-    invariant every done in 1..at {
-      if is_first(lines, done) { mistakes.size > 0 and mistakes[0].line == lines[done].line }
-    }
-
-    invariant if held_back is some(name) and mistakes.size > 0 {
-      holds_back(mistakes[0].message, name)
-    }
 
     invariant if are_numbered_in_order(lines) {
       every other, field in lines {

@@ -59,7 +59,6 @@ pub fn Table.disorder(self) -> Disorder? {
 
   codes = @depths.keys().sorted()
   lengths = codes.map(code => @depths[code].length)
-  prove lists_entries(self, codes, lengths)
   for at in 1..codes.size {
     // The entries so far all go one way.
     invariant codes.is_empty() or is_run(lengths, at)

@@ -111,8 +111,10 @@ proof fn usual_endings_replaced(text: [u8]) {
       spec plain_rest = rest.replace("\r\n", "\n")
       usual_endings_replaced(rest)
 
-      // The new LF doesn't complete either separator.
+      // The new LF doesn't complete a line separator.
       found_beside_line_feed(before, plain_rest, "\u{2028}")
+
+      // Nor does it complete a paragraph separator.
       found_beside_line_feed(before, plain_rest, "\u{2029}")
       either_ending_splits(before, rest, plain_rest)
     }

@@ -23,7 +23,6 @@ proof fn found_code_is_long(table: Table, digits: [u8], start: Int, end: Int) {
 
   // With no leading zero, these digits are the code's own spelling, so it's above 9.
   one_decimal(digits[start..end])
-  prove code > 9
   prove appears_at(digits, decimal(code), start)
 }
 

@@ -19,16 +19,12 @@ pub proof fn same_mistakes(table: Table, one: CardLines, other: CardLines) {
   claim if read(table, one) fails first and read(table, other) fails second { first == second }
 
   if read(table, one) fails first and read(table, other) fails second {
-    prove own_line_at_fault(table, one) == own_line_at_fault(table, other)
-    prove identical(one[0], other[0]) and identical(one[1], other[1])
     if own_line_at_fault(table, one) is none {
       strays.values_are_ignored(one, other, one[0].value, first.mistakes, second.mistakes)
     } else {
       // The first mistake is in the name or the direction, which the cards share.
       prove first.mistakes[0] == second.mistakes[0]
       strays.values_are_ignored(one, other, none, first.mistakes[1..], second.mistakes[1..])
-      prove first.mistakes == [first.mistakes[0]] + first.mistakes[1..]
-      prove second.mistakes == [second.mistakes[0]] + second.mistakes[1..]
     }
   }
 }

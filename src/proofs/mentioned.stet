@@ -9,7 +9,4 @@ pub proof fn line_after_cuts_is_mentioned(job: Job, lines: CardLines, at: Int) {
     or lines[at - 1].label.equals_no_case_ascii("measurements")
   claim judge(job, lines) is :rejected(mistakes)
     and mistakes.count(mistake => mistake.line == lines[at].line) == 1
-
-  prove strays.is_stray(lines, at)
-  prove card_file.line_at_fault(job.table, lines) is not none
 }

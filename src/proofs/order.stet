@@ -33,7 +33,9 @@ proof fn turn_breaks_order(table: Table, codes: [Code], lengths: [Length], at: I
   require not follows(lengths[at - 1], lengths[at], lengths[0] < lengths[1])
   claim not table.is_in_order_up_to(codes[at]) and not table.is_in_order()
 
-  // The first two entries rule out one way, and the two at the turn rule out the other.
+  // The first two entries rule out one way.
   prove table.depths.has(codes[0]) and table.depths.has(codes[1])
+
+  // The two at the turn rule out the other.
   prove table.depths.has(codes[at - 1]) and table.depths.has(codes[at])
 }

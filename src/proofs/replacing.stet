@@ -50,7 +50,6 @@ proof fn spaces_and_marks_replaced(plain: Str) {
   replace_keeps_line_feeds(plain, "\u{a0}", " ")
   utf8_chars_replaced(with_spaces, "\u{feff}", "", is_content)
   replace_lacks(with_spaces, "\u{feff}", "", '\r')
-  replace_keeps_line_feeds(with_spaces, "\u{feff}", "")
 }
 
 proof fn shown_content(chars: [Int]) {
@@ -77,10 +76,8 @@ proof fn no_break_spaces_replaced(text: [u8]) {
     spec rest = text[at + 2..]
     utf8_chars_cut(text, at)
     prove text[at..] == "\u{a0}" + rest
-    utf8_chars_join("\u{a0}", rest)
 
     unchanged_without_no_break_spaces(before)
     no_break_spaces_replaced(rest)
-    utf8_chars_join(before, " " + rest.replace("\u{a0}", " "))
   }
 }

@@ -62,6 +62,8 @@ pub proof fn each_cut_is_at_its_place(job: Job, lines: CardLines) {
     if card_file.read(job.table, lines) returns read and job.form is :sheet(spacing) {
       if conversion.convert(job.table, read.card) is :converted(output) {
         spec codes = codes_of(read.card, output)
+
+        // The reader divides a line of codes into the same cuts as `written_codes` does.
         if read.card.cuts is :codes(_) { codes_are_as_written(job.table, lines[2]) }
 
         // The sheet is made from the codes that are written or printed, and the stated direction.

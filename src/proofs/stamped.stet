@@ -66,11 +66,6 @@ pub proof fn run_together_is_never_another_key(table: Table, key: [Code], lines:
   }
 
   digits_of_key(key)
-  if card_file.read(table, lines) returns read and read.card.cuts is :codes(codes) {
-    prove if conversion.convert(table, read.card) is :converted(_) {
-      read.card.cuts.words() == key.map(code => decimal(code))
-    }
-  }
 }
 
 // Codes below 10 give a digit each. Any other is there to be found, and makes the word longer.

@@ -27,8 +27,5 @@ proof fn same_positions(one: [Field], other: [Field], end: Int) {
   decreases end
   claim positions(one, end) == positions(other, end)
 
-  if end > 1 {
-    same_positions(one, other, end - 1)
-    prove range_list(1, end) == range_list(1, end - 1) + [end - 1]
-  }
+  if end > 1 { same_positions(one, other, end - 1) }
 }
