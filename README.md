@@ -1,24 +1,76 @@
 # bitting
 
-Converts locksmiths' key cards from depth codes to measurements, or from measurements to codes. It
-can also print a cutting sheet for each card, which says where each cut goes.
+A key's *bitting* is how deeply it's cut at each position along its blade. A locksmith records it on
+a card, either as depth codes, such as `3 5 2 6 4`, or as the measurements that a gauge gives.
+
+This command converts such cards from codes to measurements, or from measurements to codes. It
+refuses a card that doesn't say which end it was gauged from, that has neighboring cuts too far
+apart in depth, or that has a measurement whose code is in doubt. It can also print a cutting sheet
+for each card, which says where each cut goes.
+
+## A first run
+Build the command in this folder:
 
     stet release -o out/bitting
-    out/bitting examples/table.txt examples/cards.txt
 
-The first file is the blank's table. The second has the cards, which come from standard input if
-it's left out. The output is made of cards too, so it can be converted back:
+It reads two text files. The first is the table for your key blank, which gives the measurement for
+each code. This is examples/table.txt:
 
-    out/bitting examples/table.txt examples/cards.txt | out/bitting examples/table.txt
-
-## The table
-It gives the tolerance, the maximum step and each code's measurement, once each and in any order.
-
+    # A made-up blank, in inches. Take your own figures from its maker.
     tolerance: 0.002
     max step: 4
     cuts: 5
+    spacing from handle: 0.231 0.387 0.543 0.699 0.855
+
     code 0: 0.335
     code 1: 0.320
+    code 2: 0.305
+    code 3: 0.290
+    code 4: 0.275
+    code 5: 0.260
+    code 6: 0.245
+
+The second file has the cards. This is examples/cards.txt:
+
+    card: Front door
+    direction: handle to tip
+    codes: 3 5 2 6 4
+
+    card: Workshop
+    direction: tip to handle
+    measurements: 0.321 0.289 .260 0.277 0.335
+
+The first card's codes become measurements, and the second card's measurements become codes:
+
+    $ out/bitting examples/table.txt examples/cards.txt
+    card: Front door
+    direction: handle to tip
+    measurements: 0.290 0.260 0.305 0.245 0.275
+
+    card: Workshop
+    direction: tip to handle
+    codes: 1 3 5 4 0
+
+If you leave out the second file, or write `-` for it, the cards come from standard input. The
+output is made of cards too, so it can be converted back:
+
+    $ out/bitting examples/table.txt examples/cards.txt | out/bitting examples/table.txt
+    card: Front door
+    direction: handle to tip
+    codes: 3 5 2 6 4
+
+    card: Workshop
+    direction: tip to handle
+    measurements: 0.320 0.290 0.260 0.275 0.335
+
+## The table
+A table must give these, once each and in any order:
+
+- `tolerance:` says how far a measurement may be from a code's own. A measurement becomes a code
+  only if it's within tolerance of exactly one entry. If it fits none, or several, it's *doubtful*.
+- `max step:` is the largest difference in code that's allowed between neighboring cuts.
+- An entry such as `code 3: 0.290` gives each code's measurement, which is printed as it's spelled
+  there.
 
 The `cuts:` line says how many cuts a key has, as a whole number from 1. A card with more or fewer
 is refused. The line may be left out, but unless the table has a spacing, any number of cuts is then
@@ -45,34 +97,11 @@ within it, and a step exactly at the maximum is allowed.
 
 ## Cards
 A card has three lines, in this order: a name, a direction, and `codes:` or `measurements:` with
-spaces between the cuts. A file can have any number of cards, of either kind.
-
-    card: Front door
-    direction: handle to tip
-    codes: 3 5 2 6 4
-
-    card: Workshop
-    direction: tip to handle
-    measurements: 0.321 0.289 .260 0.277 0.335
-
-With examples/table.txt, those become:
-
-    card: Front door
-    direction: handle to tip
-    measurements: 0.290 0.260 0.305 0.245 0.275
-
-    card: Workshop
-    direction: tip to handle
-    codes: 1 3 5 4 0
+spaces between the cuts. A file can have any number of cards, of either kind. The direction is
+`handle to tip` or `tip to handle`, and a converted card keeps it, with its cuts in the same order.
 
 In both files, blank lines and lines that begin with `#` are skipped, and capitals don't matter.
 A no-break space counts as a space.
-
-A line isn't a comment if it has a vertical tab, a form feed or U+0085 anywhere after its `#`. Those
-don't end a line here, but they do in some programs, so the line could hide a card. It's a wrong
-line like any other: it refuses the table, or holds back the card that it's in or follows. Before
-the first card, it holds back none. A complaint at that line names the first such character, as in
-`U+000B`.
 
 ### Stamped bittings
 Codes may be run together, as they're stamped on a key:
@@ -100,10 +129,18 @@ exceptions, unless `cuts:` or the spacing says 2 or more:
   still converts.
 
 ## Sheets
-    out/bitting --sheet examples/table.txt examples/cards.txt
-
 With `--sheet`, each converted card is printed as a cutting sheet, with a blank line between sheets.
-This is the Workshop card's:
+
+    $ out/bitting --sheet examples/table.txt examples/cards.txt
+    sheet: Front door
+    gauged: handle to tip
+    rows: handle to tip, as on the card
+    from handle  depth  code  card cut
+    0.231        0.290  3     1
+    0.387        0.260  5     2
+    0.543        0.305  2     3
+    0.699        0.245  6     4
+    0.855        0.275  4     5
 
     sheet: Workshop
     gauged: tip to handle
@@ -129,8 +166,9 @@ option. A sheet isn't a card, and can't be read back as one. If the table has no
 says so and exits with 2, before the cards are read.
 
 ## Mistakes
-A card with a mistake isn't printed, but the others are. Messages go to standard error, and count
-cuts from 1 at the end where the card starts.
+A card with a mistake is held back whole, so that nobody cuts a key from part of one, but the other
+cards are printed. Messages go to standard error, and count cuts from 1 at the end where the card
+starts. A wrong number of cuts is a card's first complaint, and its other faults follow.
 
     $ out/bitting examples/table.txt examples/mistakes.txt
     examples/mistakes.txt:2: expected "direction: handle to tip" or "direction: tip to handle", since a guess could produce a backward key
@@ -145,6 +183,19 @@ mark. The complaint says which character is the first, and where it is:
 Only a card's first syntax mistake is reported. But a line that comes straight after a `codes:` or
 `measurements:` line, and isn't a `card:` line, always gets one complaint, since it may begin a card
 whose `card:` is mistyped. Blank lines and comments between the two don't count.
+
+A table that's refused gets one complaint, about the first of these that applies:
+
+1. A line is wrong, or gives a value again. The complaint points to the first such line.
+2. Something is left out. The complaint gives no line.
+3. The spacing disagrees with `cuts:`. The complaint points to the spacing.
+4. The measurements are out of order. The complaint points to the lowest code that breaks the order.
+
+A line isn't a comment if it has a vertical tab, a form feed or U+0085 anywhere after its `#`. Those
+don't end a line here, but they do in some programs, so the line could hide a card. It's a wrong
+line like any other: it refuses the table, or holds back the card that it's in or follows. Before
+the first card, it holds back none. A complaint at that line names the first such character, as in
+`U+000B`.
 
 A file that's cut short can give another key, as when 0.215 becomes 0.2. So if either file's last
 line has no line ending, and isn't blank or a comment, this comes before that file's complaints:
@@ -162,102 +213,62 @@ warning, and nor does one that's cut in a comment or a blank line.
 | 3 | The output couldn't be written in full. Any mistakes are still reported. |
 
 ## What's proved
-These hold for any text in the two files.
+Stet's prover has shown that these hold for any text in the two files.
 
-**Reading**
-- The file given as TABLE is read in full as the table, and CARDS, or else standard input, as the
-  cards. A mistake in the table is shown.
-- If a file's lines end with LF or CR LF, in any mix, each line that isn't blank or a comment is
-  read once, with its number in the file and its words in order. No comment hides the next line,
-  and a line with a vertical tab, form feed or U+0085 after its `#` is never skipped as a comment.
-  Other line endings are only tested.
-- With those endings, a line that's read gets a warning exactly when it's the last and has no
-  ending. The warning is given once, before the file is used.
-- A no-break space is read as a space.
-- Each `card:` line begins a card, which has all the lines up to the next. So a card whose `card:`
-  is mistyped counts as part of the one before. But any of a card's lines that comes straight after
-  a `codes:` or `measurements:` line gets exactly one complaint, whatever else is wrong.
-- A table is accepted exactly when its lines are all right, none gives a value twice, it has a
-  tolerance, a maximum step and an entry, its spacing and `cuts:` don't disagree, and its
-  measurements all rise or all fall with the code. It then has just the values that its lines give.
-- A spacing line is right only if it names an end and has one or more measurements, each greater
-  than the one before. The spacing has those distances, from that end.
-- A card is read exactly when it has a name, a direction and a line of cuts, and nothing more. It
-  gets the direction that it states, and its cuts are that line's words, or a stamped bitting's
-  digits, all of them and in order.
-- A lone word of digits on a `codes:` line is a stamped bitting, unless it's a code in the table and
-  the table allows a key of one cut. A stamped bitting is a wrong line exactly when it has one of
-  the table's codes above 9 in it, and the table doesn't say how many cuts a key has.
-- If a card can't be read, its first complaint points to its first wrong line, or to its last line
-  if it ends early. Any others are about the lines after a line of cuts, in the file's order.
-- If a table is refused, the complaint is about the first of these that applies:
-  1. A line is wrong. It points to the first such line.
-  2. Something is left out. It gives no line.
-  3. The spacing disagrees with `cuts:`. It points to the spacing.
-  4. The measurements are out of order. It points to the lowest code that breaks the order.
+- **A key never comes out backward.** A card with no direction is refused. A printed card has the
+  name and the direction that you wrote, and one cut for each of yours, in the same order.
+- **The depths are your table's.** A code becomes exactly its measurement in the table. A
+  measurement becomes a code only if it's within tolerance of that entry and of no other.
+- **The key can be cut.** No card or sheet has a step above the maximum, or a number of cuts other
+  than the one that the table gives.
+- **A faulty table converts nothing.** A table is accepted exactly when it has none of the four
+  mistakes that are listed above. It then has just the values that you wrote.
+- **No card goes missing.** Every good card is printed once, in the file's order, and every other
+  gets a complaint at the line that's at fault. If a card's syntax is right, each unknown code,
+  doubtful measurement and step that's too large is reported with its position. A step is judged
+  only where both of its codes are known. A card whose `card:` is mistyped counts as part of the one
+  before, but gets its own complaint if it comes straight after a line of cuts.
+- **A sheet puts each cut at its true place,** whichever end the key was gauged from. With a
+  spacing, a card gets a sheet exactly when it would be converted, with the same codes and depths.
+- **Converting codes and converting them back never gives another key,** though a cut may come back
+  as doubtful.
+- **A stamped bitting is the same card as one with spaces,** apart from the two exceptions for codes
+  above 9. Running a good key's codes together never gives another key, unless the whole word is a
+  code and the table gives no number of cuts.
+- **No line is overlooked,** if the lines end with LF or CR LF. Each one that isn't blank or a
+  comment is read, with its right number, and gets a warning if it's the last and has no ending.
+- **A failure shows in the exit code.** It's 1 for a refused card, 2 for a faulty table or a file
+  that can't be read, and 3 for lost output. Reading a table's text and converting the cards can't
+  crash, short of running out of memory.
 
-**Converting**
-- Nothing is converted by a table that's out of order.
-- If the table says how many cuts a key has, by `cuts:` or by its spacing, no card or sheet is
-  printed with any other number.
-- A code becomes exactly its measurement in the table, as the table spells it.
-- A measurement becomes a code only if it's within tolerance of that entry and of no other.
-- No converted card has neighboring codes that differ by more than the maximum step.
-- A card that has been read is refused only for a wrong number of cuts, an unknown code, a doubtful
-  measurement or a step that's too large. Each of those gets one complaint at the line of cuts. A
-  wrong number comes first, and its complaint gives both numbers. The others name the cut, or both
-  cuts of the step, and the end that they're counted from.
-- Codes that are converted and then converted back may be doubtful, but are never a different key.
-- A printed line of codes is never read by the same table as other cuts, even if it's `codes: 10`.
-- A card with a stamped bitting gets exactly the card, sheet or complaints that it would get with
-  spaces between its digits. That leaves out `codes: 10` where it's read as one cut, and a word
-  that's refused because it may have a code above 9 in it.
-- If a key has the table's codes and number of cuts, running its codes together never converts
-  another key. That leaves out a word that's itself a code, in a table with no number of cuts.
-
-**Sheets**
-- If the table has a spacing, a card gets a sheet exactly when it would be converted without
-  `--sheet`, and with the same codes and depths. Otherwise it gets the same complaints.
-- On the printed sheet, each cut is at its true place on the blade. Two cards of one key get the
-  same distance, depth and code on each row, whichever ends they were gauged from.
-- A sheet has the card's name and direction, the rows' direction and whether that reverses the card,
-  the headings, and one row for each distance in the spacing's order. A row's words are the
-  distance, the table's depth, the code, the cut's number on the card and any measured figure.
-- Sheets are printed in place of cards exactly when `--sheet` is given. If the table then has no
-  spacing, the command complains and exits with 2, and the cards are neither read nor printed.
-
-**Printing**
-- A printed card has three lines: the name that was written, the direction that was written, and one
-  converted cut for each written cut, in the same order.
-- A rejected card adds nothing to the output, and gets at least one complaint. The first is at one
-  of the card's first three lines, or else names the card. Every other card is printed once, in the
-  file's order.
-- Once both files are read and the table is accepted, the command prints those cards and nothing
-  else on standard output, unless the write fails, and makes each complaint once, as `FILE:LINE`.
-  It exits with 3 if the write failed, or else with 1 if there was a complaint, or else with 0. If
-  a file can't be read or the table is wrong, it exits with 2.
-- If the help can't be written, it exits with 3 too.
-- Reading a table's text and converting the cards' text can't crash, short of running out of memory.
+The proofs trust Stet's library to read and write the bytes, and to read a decimal number. Nothing
+checks that the table's figures are the maker's.
 
 ## What's only tested
-- That TABLE comes before CARDS on the command line, the file name in a complaint, and the text
-  of `--help`.
-- How a file is divided into lines and numbered, if it has a lone CR, or Unicode's line or paragraph
-  separator. That includes where a comment ends in such a file, and whether its last line gets a
-  warning.
-- That a `#` line that isn't skipped is always a wrong line, and that its complaint names the
-  character.
-- The rest of each message's wording, such as the entries that a doubtful measurement is near, those
-  that come before one that's out of order, the character and place in a complaint about a name,
-  the warning, and the notice that the output is incomplete.
-- How a sheet's columns line up, that no line ends with a space, and that a sheet can't be read as
-  a card.
-- That the printed text can be read as cards again. The round trip above is proved of the cards and
-  of a line of codes, and not of the whole text.
+- Only tests check that TABLE comes before CARDS on the command line, that a complaint names the
+  right file, and what `--help` says.
+- If a file has a lone CR, or Unicode's line or paragraph separator, the way that it's divided into
+  lines and numbered is only tested. That includes where a comment ends, and whether the last line
+  gets a warning.
+- A `#` line with a vertical tab, a form feed or U+0085 is proved not to be skipped. It's only
+  tested that it's then a wrong line, and that its complaint names the character.
+- Most of each message's wording is only tested. That includes the entries that a doubtful
+  measurement is near, those that come before one that's out of order, the character and place in a
+  complaint about a name, the warning, and the notice that the output is incomplete.
+- Only tests check that a sheet's columns line up, that none of its lines ends with a space, and
+  that it can't be read as a card.
+- Only tests check that the printed text can be read as cards again. Converting back is proved of
+  the cards and of a line of codes, and not of the whole text.
 
-Nothing checks that the table's figures are the maker's.
+The tests compare the whole command with an independent model, on tables that skip codes and list
+them in any order, with codes spaced and stamped, and with and without `--sheet`. They also run
+100,000 cards through it and back, and print their sheets.
 
-The proofs trust Stet's library to read and write the bytes, and to read a decimal number. The tests
-compare the whole command with an independent model, on tables that skip codes and list them in any
-order, with codes spaced and stamped, and with and without `--sheet`. They also run 100,000 cards
-through it and back, and print their sheets.
+## Working on it
+A change has to pass `stet prove --thorough` and `stet test --thorough --scripts`. NOTES.md has the
+rules that must always hold, and `stet prove --list-claims` lists the exact claims.
+
+Start at src/main.stet. It reads the table with `table_file`, and gives the cards to `report`. For
+each card, `verdict` reads it with `card_file`, converts it with `conversion`, and prints it with
+`card` or `sheet`. The longer proofs are in src/proofs/. The tests of the whole command are in
+src/command/, with a file for each subject, and the scripts in test/ run the built program.
